@@ -1,0 +1,40 @@
+const largest = Int.max_value()
+
+test "no steps change nothing" {
+  summary = summarize(10, [])
+  expect summary.from_empty == Outcome { capacity: 10, level: 0 }
+  expect summary.from_full == Outcome { capacity: 10, level: 10 }
+}
+
+test "the order of steps matters" {
+  expect summarize(10, [:add(12), :withdraw(4)]).from_empty
+    == Outcome { capacity: 10, level: 6, offered: 12, removed: 4, spilled: 2 }
+  expect summarize(10, [:withdraw(4), :add(12)]).from_empty
+    == Outcome { capacity: 10, level: 10, offered: 12, spilled: 2, shortfall: 4 }
+}
+
+test "a top-up offers only what's missing" {
+  summary = summarize(10, [:withdraw(3), :top_up])
+  expect summary.from_empty == Outcome { capacity: 10, level: 10, offered: 10, shortfall: 3 }
+  expect summary.from_full == Outcome { capacity: 10, level: 10, offered: 3, removed: 3 }
+}
+
+test "a reset offers or removes the difference" {
+  summary = summarize(10, [:reset(4)])
+  expect summary.from_empty == Outcome { capacity: 10, level: 4, offered: 4 }
+  expect summary.from_full == Outcome { capacity: 10, level: 4, removed: 6 }
+}
+
+test "a reset above the capacity spills the excess" {
+  expect summarize(10, [:reset(13)]).from_full
+    == Outcome { capacity: 10, level: 10, offered: 3, spilled: 3 }
+}
+
+test "a smaller capacity spills, and a larger one doesn't bring that back" {
+  expect summarize(10, [:set_capacity(4), :set_capacity(20)]).from_full
+    == Outcome { capacity: 20, level: 4, spilled: 6 }
+}
+
+test "totals may be larger than an Int" {
+  expect summarize(0, [:add(largest), :add(largest)]).from_empty.spilled == i128(largest) * 2
+}

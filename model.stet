@@ -1,0 +1,74 @@
+// What the steps mean when they're applied one by one. The package's claims are written in these
+// terms. Nothing here is compiled, and its numbers have no limit.
+part of level
+
+// An Outcome whose totals can be any size.
+pub spec data Ledger {
+  capacity: Int,
+  level: Int,
+  offered: Int,
+  removed: Int,
+  spilled: Int,
+  shortfall: Int,
+}
+
+pub spec fn one_by_one(capacity: Int, start: Int, steps: [Step]) -> Ledger {
+  claim if 0 <= start <= capacity { result.accounts_for(start) }
+
+  last = steps.last()
+    else return Ledger { capacity, level: start, offered: 0, removed: 0, spilled: 0, shortfall: 0 }
+
+  one_by_one(capacity, start, steps[..steps.size - 1]).after(last)
+}
+
+// A step aims for some level, and the limits cut off what lies beyond them.
+pub spec fn Ledger.after(self, step: Step) -> Ledger {
+  capacity = if step is :set_capacity(changed) { changed } else { @capacity }
+  aim = match step {
+    :add(amount) => @level + amount
+    :withdraw(amount) => @level - amount
+    :top_up => capacity
+    :reset(target) => target
+    :set_capacity(_) => @level
+  }
+
+  Ledger {
+    capacity,
+    level: min(max(aim, 0), capacity),
+    offered: @offered + max(aim - @level, 0),
+    removed: @removed + max(@level - max(aim, 0), 0),
+    spilled: @spilled + max(aim - capacity, 0),
+    shortfall: @shortfall + max(-aim, 0),
+  }
+}
+
+// The level is within its limits, no total is negative, and no unit has appeared or vanished.
+pub spec fn Ledger.accounts_for(self, start: Int) -> Bool {
+  0 <= @level <= @capacity
+    and @offered >= 0
+    and @removed >= 0
+    and @spilled >= 0
+    and @shortfall >= 0
+    and start + @offered - @removed - @spilled == @level
+}
+
+pub spec fn Ledger.largest_total(self) -> Int {
+  max(max(@offered, @removed), max(@spilled, @shortfall))
+}
+
+pub spec fn Outcome.ledger(self) -> Ledger {
+  Ledger {
+    capacity: @capacity,
+    level: @level,
+    offered: @offered,
+    removed: @removed,
+    spilled: @spilled,
+    shortfall: @shortfall,
+  }
+}
+
+// Whether this is a summary of those steps.
+pub spec fn Summary.describes(self, steps: [Step]) -> Bool {
+  @from_empty.ledger() == one_by_one(@start_capacity, 0, steps)
+    and @from_full.ledger() == one_by_one(@start_capacity, @start_capacity, steps)
+}
