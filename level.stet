@@ -6,7 +6,7 @@
 
 pub module
 
-part model
+part model, proofs/level
 
 must not panic
 
@@ -39,6 +39,15 @@ pub type Summary {
   pub readonly from_empty: Outcome,
   pub readonly from_full: Outcome,
 }
+  claim are_extremes(@start_capacity, @from_empty.ledger(), @from_full.ledger())
+
+pub data StartOutOfRange { start: Int, capacity: Amount }
+
+pub StartOutOfRange is Shown {
+  fn text(self) -> LogLine {
+    "a start of {@start} isn't between 0 and the capacity of {@capacity}"
+  }
+}
 
 // Summarizes the steps, for something that holds `capacity` units before the first of them.
 pub fn summarize(capacity: Amount, steps: [Step]) -> Summary {
@@ -58,7 +67,56 @@ pub fn summarize(capacity: Amount, steps: [Step]) -> Summary {
     from_full.advance(step)
   }
 
+  proof extremes_settle_every_start(capacity, 0, steps)
   Summary { start_capacity: capacity, from_empty, from_full }
+}
+
+// Returns what the run does from this starting level.
+pub fn Summary.apply(self, start: Int) -> Outcome fails StartOutOfRange {
+  claim succeeds == (0 <= start <= @start_capacity)
+  claim if succeeds { result.ledger().accounts_for(start) }
+  claim if succeeds {
+    every steps: [Step] {
+      if @describes(steps) { result.ledger() == one_by_one(@start_capacity, start, steps) }
+    }
+  }
+
+  if not (0 <= start <= @start_capacity) {
+    fail StartOutOfRange { start, capacity: @start_capacity }
+  }
+
+  prove every steps: [Step] {
+    if @describes(steps) {
+      @ledger_from(start) == one_by_one(@start_capacity, start, steps)
+    }
+  } by {
+    extremes_settle_every_start(@start_capacity, start, steps)
+  }
+
+  @outcome_from(start)
+}
+
+// Compared with starting empty, each unit of the start has one fate. From the bottom up, the units
+// cover a shortfall, replace part of an offer, last to the end, are removed by a reset, or spill.
+// The differences between the two stored outcomes say how many units have each fate.
+fn Summary.outcome_from(self, start: Amount) -> Outcome {
+  proved require start <= @start_capacity
+
+  claim result.ledger() == @ledger_from(start)
+
+  covering = min(start, Int(@from_empty.shortfall - @from_full.shortfall))
+  replacing = min(start - covering, Int(@from_empty.offered - @from_full.offered))
+  lasting = min(start - covering - replacing, @from_full.level - @from_empty.level)
+  spilling = max(0, Int(@from_full.spilled - @from_empty.spilled) - (@start_capacity - start))
+  drained = start - covering - replacing - lasting - spilling
+  Outcome {
+    capacity: @from_empty.capacity,
+    level: @from_empty.level + lasting,
+    offered: @from_empty.offered - replacing,
+    removed: @from_empty.removed + covering + drained,
+    spilled: @from_empty.spilled + spilling,
+    shortfall: @from_empty.shortfall - covering,
+  }
 }
 
 fn Outcome.advance(edit self, step: Step) {

@@ -38,3 +38,16 @@ test "a smaller capacity spills, and a larger one doesn't bring that back" {
 test "totals may be larger than an Int" {
   expect summarize(0, [:add(largest), :add(largest)]).from_empty.spilled == i128(largest) * 2
 }
+
+test "a start between the limits can both run short and spill" {
+  expect summarize(10, [:withdraw(6), :add(13)]).apply(4)
+    == Outcome { capacity: 10, level: 10, offered: 13, removed: 4, spilled: 3, shortfall: 2 }
+}
+
+test "a start outside the limits is refused" {
+  summary = summarize(10, [:set_capacity(20)])
+  expect summary.apply(11) fails StartOutOfRange { start: 11, capacity: 10 }
+  expect summary.apply(-1) fails StartOutOfRange { start: -1, capacity: 10 }
+  expect "{StartOutOfRange { start: 11, capacity: 10 }}"
+    == "a start of 11 isn't between 0 and the capacity of 10"
+}

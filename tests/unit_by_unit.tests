@@ -1,0 +1,64 @@
+// Compares the package with a tank that moves one unit at a time, and so shares no formula with it.
+import level { Amount, Outcome, Step, summarize }
+
+fn pour_one(edit tank: Outcome) {
+  tank.offered += 1
+  if tank.level == tank.capacity { tank.spilled += 1 } else { tank.level += 1 }
+}
+
+fn draw_one(edit tank: Outcome) {
+  if tank.level == 0 {
+    tank.shortfall += 1
+  } else {
+    tank.level -= 1
+    tank.removed += 1
+  }
+}
+
+fn unit_by_unit(capacity: Amount, start: Amount, steps: [Step]) -> Outcome {
+  var tank = Outcome { capacity, level: start }
+  for step in steps {
+    match step {
+      :add(amount) => for _ in 0..amount { pour_one(edit tank) }
+      :withdraw(amount) => for _ in 0..amount { draw_one(edit tank) }
+      :top_up => while tank.level < tank.capacity { pour_one(edit tank) }
+      :reset(target) => {
+        while tank.level > target { draw_one(edit tank) }
+        missing = target - tank.level
+        for _ in 0..missing { pour_one(edit tank) }
+      }
+      :set_capacity(changed) => {
+        tank.capacity = changed
+        while tank.level > changed {
+          tank.level -= 1
+          tank.spilled += 1
+        }
+      }
+    }
+  }
+
+  tank
+}
+
+// Flows are smaller than the tank, so that different starts stay apart for several steps.
+type Flow = Int where 0 <= it <= 7
+type Depth = Int where 0 <= it <= 20
+type SmallStep = add(Flow) | withdraw(Flow) | top_up | reset(Depth) | set_capacity(Depth)
+
+fn as_steps(small: [SmallStep]) -> List<Step> {
+  small.map(step => match step {
+    :add(amount) => Step.add(amount)
+    :withdraw(amount) => Step.withdraw(amount)
+    :top_up => Step.top_up
+    :reset(target) => Step.reset(target)
+    :set_capacity(capacity) => Step.set_capacity(capacity)
+  })
+}
+
+test "a summary matches the tank from every start" (capacity: Depth, small: List<SmallStep>) {
+  steps = as_steps(small)
+  summary = summarize(capacity, steps)
+  for start in 0..=capacity {
+    expect summary.apply(start) == unit_by_unit(capacity, start, steps)
+  }
+}
