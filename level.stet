@@ -49,6 +49,22 @@ pub StartOutOfRange is Shown {
   }
 }
 
+// One run ends with a capacity that the next wasn't summarized for.
+pub data CapacityMismatch { ends_with: Amount, next_starts_with: Amount }
+
+pub CapacityMismatch is Shown {
+  fn text(self) -> LogLine {
+    "a run ends with a capacity of {@ends_with}, but the next starts with {@next_starts_with}"
+  }
+}
+
+// From some start, a total wouldn't fit in a Total.
+pub data TotalTooLarge {}
+
+pub TotalTooLarge is Shown {
+  fn text(self) -> LogLine { "a total would be more than 2^127 - 1 units" }
+}
+
 // Summarizes the steps, for something that holds `capacity` units before the first of them.
 pub fn summarize(capacity: Amount, steps: [Step]) -> Summary {
   claim result.start_capacity == capacity and result.describes(steps)
@@ -70,6 +86,8 @@ pub fn summarize(capacity: Amount, steps: [Step]) -> Summary {
   proof extremes_settle_every_start(capacity, 0, steps)
   Summary { start_capacity: capacity, from_empty, from_full }
 }
+
+pub fn Summary.end_capacity(self) -> Amount { @from_empty.capacity }
 
 // Returns what the run does from this starting level.
 pub fn Summary.apply(self, start: Int) -> Outcome fails StartOutOfRange {
@@ -94,6 +112,104 @@ pub fn Summary.apply(self, start: Int) -> Outcome fails StartOutOfRange {
   }
 
   @outcome_from(start)
+}
+
+// Summarizes this run followed by the next, which has to start with this one's end_capacity().
+pub fn Summary.then(self, next: Summary) -> Summary fails CapacityMismatch | TotalTooLarge {
+  claim if @end_capacity() != next.start_capacity {
+    fails CapacityMismatch
+  } else {
+    succeeds or fails TotalTooLarge
+  }
+
+  claim if succeeds {
+    result.start_capacity == @start_capacity and result.end_capacity() == next.end_capacity()
+  }
+
+  claim every first: [Step] {
+    every second: [Step] {
+      if @describes(first) and next.describes(second) and @end_capacity() == next.start_capacity {
+        if succeeds {
+          result.describes(first + second)
+        } else {
+          overflows(@start_capacity, first + second)
+        }
+      }
+    }
+  }
+
+  if @end_capacity() != next.start_capacity {
+    fail CapacityMismatch { ends_with: @end_capacity(), next_starts_with: next.start_capacity }
+  }
+
+  @join(next)
+}
+
+// Summarizes this run followed by more steps, which start with whatever capacity it ends with.
+pub fn Summary.then_steps(self, steps: [Step]) -> Summary fails TotalTooLarge {
+  claim if succeeds { result.start_capacity == @start_capacity }
+  claim every first: [Step] {
+    if @describes(first) {
+      if succeeds {
+        result.describes(first + steps)
+      } else {
+        overflows(@start_capacity, first + steps)
+      }
+    }
+  }
+
+  @join(summarize(@end_capacity(), steps))
+}
+
+fn Summary.join(self, next: Summary) -> Summary fails TotalTooLarge {
+  proved require @end_capacity() == next.start_capacity
+
+  claim if succeeds {
+    result.start_capacity == @start_capacity and result.end_capacity() == next.end_capacity()
+  }
+
+  claim every first: [Step] {
+    every second: [Step] {
+      if @describes(first) and next.describes(second) {
+        if succeeds {
+          result.describes(first + second)
+        } else {
+          overflows(@start_capacity, first + second)
+        }
+      }
+    }
+  } by {
+    summaries_join(self, next, first, second)
+  }
+
+  proof join_keeps_extremes(self, next)
+  Summary {
+    start_capacity: @start_capacity,
+    from_empty: @from_empty.then(next),
+    from_full: @from_full.then(next),
+  }
+}
+
+// Carries this outcome on through another run.
+fn Outcome.then(self, next: Summary) -> Outcome fails TotalTooLarge {
+  proved require @level <= next.start_capacity
+
+  spec exact = @ledger().through(next)
+
+  claim if succeeds { result.ledger() == exact } else { exact.largest_total() > i128.max_value() }
+
+  later = next.outcome_from(@level)
+  Outcome {
+    ..later,
+    offered: add_totals(@offered, later.offered),
+    removed: add_totals(@removed, later.removed),
+    spilled: add_totals(@spilled, later.spilled),
+    shortfall: add_totals(@shortfall, later.shortfall),
+  }
+}
+
+fn add_totals(a: Total, b: Total) -> Total fails TotalTooLarge {
+  a.checked_add(b) else fail TotalTooLarge {}
 }
 
 // Compared with starting empty, each unit of the start has one fate. From the bottom up, the units

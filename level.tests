@@ -51,3 +51,34 @@ test "a start outside the limits is refused" {
   expect "{StartOutOfRange { start: 11, capacity: 10 }}"
     == "a start of 11 isn't between 0 and the capacity of 10"
 }
+
+test "runs join across a change of capacity" {
+  whole = summarize(10, [:add(3), :set_capacity(6), :top_up])
+  first = summarize(10, [:add(3), :set_capacity(6)])
+  expect first.then(summarize(6, [:top_up])) == whole
+  expect first.then_steps([:top_up]) == whole
+}
+
+test "a run that was summarized for another capacity is refused" {
+  mismatch = CapacityMismatch { ends_with: 6, next_starts_with: 10 }
+  expect summarize(10, [:set_capacity(6)]).then(summarize(10, [:top_up])) fails CapacityMismatch {
+    ends_with: 6,
+    next_starts_with: 10,
+  }
+
+  expect "{mismatch}" == "a run ends with a capacity of 6, but the next starts with 10"
+}
+
+test "grouping makes no difference" (
+  capacity: Amount,
+  a: List<Step>,
+  b: List<Step>,
+  c: List<Step>,
+) {
+  first = summarize(capacity, a)
+  second = summarize(first.end_capacity(), b)
+  third = summarize(second.end_capacity(), c)
+  whole = summarize(capacity, a + b + c)
+  expect first.then(second).then(third) == whole
+  expect first.then(second.then(third)) == whole
+}

@@ -72,3 +72,10 @@ pub spec fn Summary.describes(self, steps: [Step]) -> Bool {
   @from_empty.ledger() == one_by_one(@start_capacity, 0, steps)
     and @from_full.ledger() == one_by_one(@start_capacity, @start_capacity, steps)
 }
+
+// Whether the steps take some total past what a Total holds. Each total is largest either from
+// empty or from full.
+pub spec fn overflows(capacity: Int, steps: [Step]) -> Bool {
+  one_by_one(capacity, 0, steps).largest_total() > i128.max_value()
+    or one_by_one(capacity, capacity, steps).largest_total() > i128.max_value()
+}

@@ -81,3 +81,49 @@ proof fn extremes_settle_every_start(capacity: Int, start: Int, steps: [Step]) {
     step_keeps_between(capacity, empty, full, start, last)
   }
 }
+
+spec fn Ledger.followed_by(self, later: Ledger) -> Ledger {
+  Ledger {
+    ..later,
+    offered: @offered + later.offered,
+    removed: @removed + later.removed,
+    spilled: @spilled + later.spilled,
+    shortfall: @shortfall + later.shortfall,
+  }
+}
+
+proof fn runs_join(capacity: Int, start: Int, first: [Step], second: [Step]) {
+  spec middle = one_by_one(capacity, start, first)
+
+  claim one_by_one(capacity, start, first + second)
+    == middle.followed_by(one_by_one(middle.capacity, middle.level, second))
+
+  if second.size > 0 { runs_join(capacity, start, first, second[..second.size - 1]) }
+}
+
+spec fn Ledger.through(self, next: Summary) -> Ledger { @followed_by(next.ledger_from(@level)) }
+
+proof fn summaries_join(summary: Summary, next: Summary, first: [Step], second: [Step]) {
+  require summary.describes(first), next.describes(second)
+  require summary.end_capacity() == next.start_capacity
+
+  spec capacity = summary.start_capacity
+
+  claim one_by_one(capacity, 0, first + second) == summary.from_empty.ledger().through(next)
+  claim one_by_one(capacity, capacity, first + second) == summary.from_full.ledger().through(next)
+
+  runs_join(capacity, 0, first, second)
+  runs_join(capacity, capacity, first, second)
+  extremes_settle_every_start(next.start_capacity, summary.from_empty.level, second)
+  extremes_settle_every_start(next.start_capacity, summary.from_full.level, second)
+}
+
+proof fn join_keeps_extremes(summary: Summary, next: Summary) {
+  require summary.end_capacity() == next.start_capacity
+
+  claim are_extremes(
+    summary.start_capacity,
+    summary.from_empty.ledger().through(next),
+    summary.from_full.ledger().through(next),
+  )
+}

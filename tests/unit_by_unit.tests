@@ -62,3 +62,24 @@ test "a summary matches the tank from every start" (capacity: Depth, small: List
     expect summary.apply(start) == unit_by_unit(capacity, start, steps)
   }
 }
+
+test "every run of four steps in a tiny tank matches, when it's joined from its halves" {
+  var choices: List<Step> = [:top_up]
+  for n in [0, 1, 2, 5] {
+    choices.extend([:add(n), :withdraw(n), :reset(n), :set_capacity(n)])
+  }
+
+  var halves = List<List<Step>>()
+  for a in choices {
+    for b in choices { halves.push([a, b]) }
+  }
+
+  for first in halves {
+    for second in halves {
+      summary = summarize(4, first).then_steps(second)
+      for start in 0..=4 {
+        expect summary.apply(start) == unit_by_unit(4, start, first + second)
+      }
+    }
+  }
+}
