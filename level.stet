@@ -13,7 +13,9 @@ must not panic
 // A level, a capacity or the size of a change, in whole units.
 pub type Amount = Int where it >= 0
 
-// A sum of amounts. It's wide enough for the largest Amount times the largest Int.
+pub type Count = Int where it >= 0
+
+// A sum of amounts. It's wide enough for the largest Amount times the largest Count.
 pub type Total = i128 where it >= 0
 
 pub type Step =
@@ -138,10 +140,7 @@ pub fn Summary.then(self, next: Summary) -> Summary fails CapacityMismatch | Tot
     }
   }
 
-  if @end_capacity() != next.start_capacity {
-    fail CapacityMismatch { ends_with: @end_capacity(), next_starts_with: next.start_capacity }
-  }
-
+  @check_leads_into(next)
   @join(next)
 }
 
@@ -159,6 +158,112 @@ pub fn Summary.then_steps(self, steps: [Step]) -> Summary fails TotalTooLarge {
   }
 
   @join(summarize(@end_capacity(), steps))
+}
+
+// Summarizes this run made `times` times over, in constant time. To run twice, it has to
+// end with the capacity that it starts with. For one that doesn't, use summarize_repeated.
+pub fn Summary.repeat(self, times: Count) -> Summary fails CapacityMismatch | TotalTooLarge {
+  spec can_repeat = times <= 1 or @end_capacity() == @start_capacity
+
+  claim if can_repeat { succeeds or fails TotalTooLarge } else { fails CapacityMismatch }
+  claim if succeeds { result.start_capacity == @start_capacity }
+  claim every steps: [Step] {
+    if @describes(steps) and can_repeat {
+      if succeeds {
+        result.describes(repeated(steps, times))
+      } else {
+        overflows(@start_capacity, repeated(steps, times))
+      }
+    }
+  }
+
+  if times == 0 { return summarize(@start_capacity, []) }
+  if times == 1 { return self }
+  @check_leads_into(self)
+  proof passes_repeat(self, times)
+  @then_passes(self, times - 1)
+}
+
+// Summarizes the steps made `times` times over. Each pass starts with the capacity that the one
+// before it left.
+pub fn summarize_repeated(capacity: Amount, steps: [Step], times: Count) -> Summary
+    fails TotalTooLarge {
+  claim if succeeds {
+    result.start_capacity == capacity and result.describes(repeated(steps, times))
+  } else {
+    overflows(capacity, repeated(steps, times))
+  }
+
+  if times == 0 { return summarize(capacity, []) }
+  first_pass = summarize(capacity, steps)
+  if times == 1 { return first_pass }
+
+  // Every pass after the first starts and ends with the same capacity.
+  later_pass = summarize(first_pass.end_capacity(), steps)
+  proof capacity_settles(capacity, first_pass.end_capacity(), steps)
+  prove repeated(steps, 2) == steps + steps
+  proof repeats_split(steps, 2, times - 2)
+  proof overflow_spreads(capacity, steps + steps, repeated(steps, times - 2))
+  two_passes = first_pass.join(later_pass)
+  proof passes_join(two_passes, later_pass, times - 2, steps + steps, steps)
+  two_passes.then_passes(later_pass, times - 2)
+}
+
+fn Summary.check_leads_into(self, next: Summary) fails CapacityMismatch {
+  if @end_capacity() != next.start_capacity {
+    fail CapacityMismatch { ends_with: @end_capacity(), next_starts_with: next.start_capacity }
+  }
+}
+
+// Follows this run with `count` passes of another. This one has to end at levels where a pass could
+// have, as it does if it ends with a pass.
+fn Summary.then_passes(self, pass: Summary, count: Count) -> Summary fails TotalTooLarge {
+  proved require @leads_into_cycle(pass)
+
+  spec empty = @from_empty.ledger().through_passes(pass, count)
+  spec full = @from_full.ledger().through_passes(pass, count)
+
+  claim fails == (max(empty.largest_total(), full.largest_total()) > i128.max_value())
+  claim if succeeds { result.start_capacity == @start_capacity }
+  claim if succeeds {
+    result.from_empty.ledger() == empty and result.from_full.ledger() == full
+  }
+
+  proof passes_keep_extremes(self, pass, count)
+  Summary {
+    start_capacity: @start_capacity,
+    from_empty: @from_empty.followed_by(pass.cycle_from(@from_empty.level, count)),
+    from_full: @from_full.followed_by(pass.cycle_from(@from_full.level, count)),
+  }
+}
+
+// The outcome of `count` more passes, from a level where one has ended. Each moves the level by the
+// same drift, until it reaches the lowest or highest that a pass can end at. The rest of the drift
+// is a shortfall or a spill.
+fn Summary.cycle_from(self, start: Amount, count: Count) -> Outcome fails TotalTooLarge {
+  proved require @can_cycle_from(start)
+
+  spec exact = @cycled(start, count)
+
+  claim if succeeds { result.ledger() == exact } else { exact.largest_total() > i128.max_value() }
+
+  proof cycles_account(self, start, count)
+
+  lowest = @from_empty.level
+  highest = @from_full.level
+
+  // A pass from here loses none of its drift to the limits.
+  steady_start = if lowest == highest { lowest } else { @avoidable_shortfall() }
+  steady = @outcome_from(steady_start)
+  aim = start + i128(steady.level - steady_start) * count
+  level = Int(aim.clamp(lowest, highest))
+  offered = multiply_total(steady.offered, count)
+  spilled = add_totals(multiply_total(steady.spilled, count), max(aim - level, 0))
+  shortfall = add_totals(multiply_total(steady.shortfall, count), max(level - aim, 0))
+
+  // steady.removed * count could overflow even when what's actually removed fits.
+  removed = (offered - spilled).checked_add(start - level) else fail TotalTooLarge {}
+  Outcome { capacity: @start_capacity, level, offered, removed, spilled, shortfall }
 }
 
 fn Summary.join(self, next: Summary) -> Summary fails TotalTooLarge {
@@ -182,23 +287,19 @@ fn Summary.join(self, next: Summary) -> Summary fails TotalTooLarge {
     summaries_join(self, next, first, second)
   }
 
-  proof join_keeps_extremes(self, next)
+  proof join_keeps_extremes(@start_capacity, @from_empty.ledger(), @from_full.ledger(), next)
   Summary {
     start_capacity: @start_capacity,
-    from_empty: @from_empty.then(next),
-    from_full: @from_full.then(next),
+    from_empty: @from_empty.followed_by(next.outcome_from(@from_empty.level)),
+    from_full: @from_full.followed_by(next.outcome_from(@from_full.level)),
   }
 }
 
-// Carries this outcome on through another run.
-fn Outcome.then(self, next: Summary) -> Outcome fails TotalTooLarge {
-  proved require @level <= next.start_capacity
-
-  spec exact = @ledger().through(next)
+fn Outcome.followed_by(self, later: Outcome) -> Outcome fails TotalTooLarge {
+  spec exact = @ledger().followed_by(later.ledger())
 
   claim if succeeds { result.ledger() == exact } else { exact.largest_total() > i128.max_value() }
 
-  later = next.outcome_from(@level)
   Outcome {
     ..later,
     offered: add_totals(@offered, later.offered),
@@ -212,6 +313,16 @@ fn add_totals(a: Total, b: Total) -> Total fails TotalTooLarge {
   a.checked_add(b) else fail TotalTooLarge {}
 }
 
+fn multiply_total(total: Total, count: Count) -> Total fails TotalTooLarge {
+  total.checked_mul(count) else fail TotalTooLarge {}
+}
+
+// How much less the run falls short from full than from empty.
+fn Summary.avoidable_shortfall(self) -> Amount { Int(@from_empty.shortfall - @from_full.shortfall) }
+
+// How much less the run spills from empty than from full.
+fn Summary.avoidable_spill(self) -> Amount { Int(@from_full.spilled - @from_empty.spilled) }
+
 // Compared with starting empty, each unit of the start has one fate. From the bottom up, the units
 // cover a shortfall, replace part of an offer, last to the end, are removed by a reset, or spill.
 // The differences between the two stored outcomes say how many units have each fate.
@@ -220,10 +331,10 @@ fn Summary.outcome_from(self, start: Amount) -> Outcome {
 
   claim result.ledger() == @ledger_from(start)
 
-  covering = min(start, Int(@from_empty.shortfall - @from_full.shortfall))
+  covering = min(start, @avoidable_shortfall())
   replacing = min(start - covering, Int(@from_empty.offered - @from_full.offered))
   lasting = min(start - covering - replacing, @from_full.level - @from_empty.level)
-  spilling = max(0, Int(@from_full.spilled - @from_empty.spilled) - (@start_capacity - start))
+  spilling = max(0, @avoidable_spill() - (@start_capacity - start))
   drained = start - covering - replacing - lasting - spilling
   Outcome {
     capacity: @from_empty.capacity,

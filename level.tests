@@ -82,3 +82,63 @@ test "grouping makes no difference" (
   expect first.then(second).then(third) == whole
   expect first.then(second.then(third)) == whole
 }
+
+test "repeating no times is an empty run, and once is the run itself" {
+  summary = summarize(10, [:add(3), :set_capacity(6)])
+  expect summary.repeat(0) == summarize(10, [])
+  expect summary.repeat(1) == summary
+}
+
+test "a slow gain fills the tank and then spills" {
+  expect summarize(1000, [:add(3), :withdraw(2)]).repeat(1_000_000_000_000).apply(0) == Outcome {
+    capacity: 1000,
+    level: 998,
+    offered: 3_000_000_000_000,
+    removed: 2_000_000_000_000,
+    spilled: 1_000_000_000_000 - 998,
+  }
+}
+
+test "a slow loss empties the tank and then runs short" {
+  expect summarize(1000, [:withdraw(3), :add(2)]).repeat(1_000_000_000_000).apply(500) == Outcome {
+    capacity: 1000,
+    level: 2,
+    offered: 2_000_000_000_000,
+    removed: 2_000_000_000_000 + 498,
+    shortfall: 1_000_000_000_000 - 498,
+  }
+}
+
+test "a run that ends with another capacity is repeated from its steps" {
+  steps: List<Step> = [:top_up, :set_capacity(6), :withdraw(1)]
+  expect summarize(10, steps).repeat(2) fails CapacityMismatch {
+    ends_with: 6,
+    next_starts_with: 10,
+  }
+
+  expect summarize_repeated(10, steps, 3).apply(0)
+    == Outcome { capacity: 6, level: 5, offered: 12, removed: 3, spilled: 4 }
+}
+
+test "the largest total is exact, and one unit more is refused" {
+  (huge, four, one) = each(
+    (Step.add(largest), Step.add(4), Step.add(1)),
+    (Step.withdraw(largest), Step.withdraw(4), Step.withdraw(1)),
+  )
+
+  // 2 * largest^2 + 4 * largest + 1 is 2^127 - 1.
+  most = summarize(0, [huge]).repeat(largest).repeat(2)
+  brim = most.then(summarize(0, [four]).repeat(largest)).then_steps([one])
+  outcome = brim.apply(0)
+  expect max(outcome.spilled, outcome.shortfall) == i128.max_value()
+  expect brim.then_steps([one]) fails TotalTooLarge {}
+  expect brim.then(summarize(0, [one])) fails TotalTooLarge {}
+  expect most.repeat(2) fails TotalTooLarge {}
+  expect summarize_repeated(0, [huge, huge, huge], largest) fails TotalTooLarge {}
+  expect "{TotalTooLarge {}}" == "a total would be more than 2^127 - 1 units"
+}
+
+test "repeats add up" (capacity: Amount, steps: List<Step>, a: u32, b: u32) {
+  pass = summarize(capacity, steps).then_steps([:set_capacity(capacity)])
+  expect pass.repeat(a).then(pass.repeat(b)) == pass.repeat(Int(a) + b)
+}

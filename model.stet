@@ -79,3 +79,8 @@ pub spec fn overflows(capacity: Int, steps: [Step]) -> Bool {
   one_by_one(capacity, 0, steps).largest_total() > i128.max_value()
     or one_by_one(capacity, capacity, steps).largest_total() > i128.max_value()
 }
+
+// The steps, written out that many times.
+pub spec fn repeated(steps: [Step], times: Int) -> [Step] {
+  if times <= 0 { [] } else { repeated(steps, times - 1) + steps }
+}

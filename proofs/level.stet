@@ -118,12 +118,158 @@ proof fn summaries_join(summary: Summary, next: Summary, first: [Step], second: 
   extremes_settle_every_start(next.start_capacity, summary.from_full.level, second)
 }
 
-proof fn join_keeps_extremes(summary: Summary, next: Summary) {
-  require summary.end_capacity() == next.start_capacity
+proof fn join_keeps_extremes(capacity: Int, empty: Ledger, full: Ledger, next: Summary) {
+  require are_extremes(capacity, empty, full), empty.capacity == next.start_capacity
+
+  claim are_extremes(capacity, empty.through(next), full.through(next))
+}
+
+proof fn repeats_split(steps: [Step], a: Int, b: Int) {
+  require a >= 0, b >= 0
+
+  claim repeated(steps, a) + repeated(steps, b) == repeated(steps, a + b)
+
+  if b > 0 { repeats_split(steps, a, b - 1) }
+}
+
+// A run either leaves the capacity alone, or always ends with the same one.
+proof fn capacity_settles(a: Int, b: Int, steps: [Step]) {
+  spec after_a = one_by_one(a, 0, steps).capacity
+  spec after_b = one_by_one(b, 0, steps).capacity
+
+  claim after_a == after_b or (after_a == a and after_b == b)
+}
+
+// Totals only grow, so a run overflows if its first part does.
+proof fn overflow_spreads(capacity: Int, first: [Step], second: [Step]) {
+  require capacity >= 0
+
+  claim if overflows(capacity, first) { overflows(capacity, first + second) }
+
+  runs_join(capacity, 0, first, second)
+  runs_join(capacity, capacity, first, second)
+}
+
+// Whether the run can follow itself, and can end at this level.
+spec fn Summary.can_cycle_from(self, start: Int) -> Bool {
+  @end_capacity() == @start_capacity and @from_empty.level <= start <= @from_full.level
+}
+
+// The closed form of `count` passes.
+spec fn Summary.cycled(self, start: Int, count: Int) -> Ledger {
+  steady_start = if @from_empty.level == @from_full.level {
+    @from_empty.level
+  } else {
+    @from_empty.ledger().shortfall - @from_full.ledger().shortfall
+  }
+
+  steady = @ledger_from(steady_start)
+  aim = start + (steady.level - steady_start) * count
+  level = min(max(aim, @from_empty.level), @from_full.level)
+  offered = steady.offered * count
+  spilled = steady.spilled * count + max(aim - level, 0)
+  shortfall = steady.shortfall * count + max(level - aim, 0)
+  removed = start + offered - spilled - level
+  Ledger { capacity: @start_capacity, level, offered, removed, spilled, shortfall }
+}
+
+proof fn one_more_pass(pass: Summary, start: Int, count: Int) {
+  require pass.can_cycle_from(start), count >= 0
+
+  claim pass.cycled(start, count).through(pass) == pass.cycled(start, count + 1)
+}
+
+proof fn cycles_account(pass: Summary, start: Int, count: Int) {
+  require pass.can_cycle_from(start), count >= 0
+
+  claim pass.cycled(start, count).accounts_for(start)
+
+  if count > 0 {
+    cycles_account(pass, start, count - 1)
+    one_more_pass(pass, start, count - 1)
+  }
+}
+
+proof fn cycles_match_steps(pass: Summary, start: Int, count: Int, steps: [Step]) {
+  require pass.can_cycle_from(start), count >= 0, pass.describes(steps)
+
+  claim pass.cycled(start, count) == one_by_one(pass.start_capacity, start, repeated(steps, count))
+
+  if count > 0 {
+    cycles_match_steps(pass, start, count - 1, steps)
+    one_more_pass(pass, start, count - 1)
+    runs_join(pass.start_capacity, start, repeated(steps, count - 1), steps)
+    extremes_settle_every_start(pass.start_capacity, pass.cycled(start, count - 1).level, steps)
+  }
+}
+
+spec fn Ledger.through_passes(self, pass: Summary, count: Int) -> Ledger {
+  @followed_by(pass.cycled(@level, count))
+}
+
+spec fn Summary.leads_into_cycle(self, pass: Summary) -> Bool {
+  @end_capacity() == pass.start_capacity
+    and pass.can_cycle_from(@from_empty.level)
+    and pass.can_cycle_from(@from_full.level)
+}
+
+proof fn passes_join(summary: Summary, pass: Summary, count: Int, first: [Step], steps: [Step]) {
+  require summary.leads_into_cycle(pass), count >= 0
+  require summary.describes(first), pass.describes(steps)
+
+  spec capacity = summary.start_capacity
+  spec whole = first + repeated(steps, count)
+
+  claim one_by_one(capacity, 0, whole) == summary.from_empty.ledger().through_passes(pass, count)
+  claim one_by_one(capacity, capacity, whole)
+    == summary.from_full.ledger().through_passes(pass, count)
+
+  runs_join(capacity, 0, first, repeated(steps, count))
+  runs_join(capacity, capacity, first, repeated(steps, count))
+  cycles_match_steps(pass, summary.from_empty.level, count, steps)
+  cycles_match_steps(pass, summary.from_full.level, count, steps)
+}
+
+proof fn passes_keep_extremes(summary: Summary, pass: Summary, count: Int) {
+  require summary.leads_into_cycle(pass), count >= 0
+
+  spec empty = summary.from_empty.ledger()
+  spec full = summary.from_full.ledger()
 
   claim are_extremes(
     summary.start_capacity,
-    summary.from_empty.ledger().through(next),
-    summary.from_full.ledger().through(next),
+    empty.through_passes(pass, count),
+    full.through_passes(pass, count),
   )
+
+  if count > 0 {
+    passes_keep_extremes(summary, pass, count - 1)
+    one_more_pass(pass, empty.level, count - 1)
+    one_more_pass(pass, full.level, count - 1)
+    join_keeps_extremes(
+      summary.start_capacity,
+      empty.through_passes(pass, count - 1),
+      full.through_passes(pass, count - 1),
+      pass,
+    )
+  }
+}
+
+proof fn passes_repeat(pass: Summary, times: Int) {
+  require pass.end_capacity() == pass.start_capacity, times >= 1
+
+  spec capacity = pass.start_capacity
+  spec empty = pass.from_empty.ledger().through_passes(pass, times - 1)
+  spec full = pass.from_full.ledger().through_passes(pass, times - 1)
+
+  claim every steps: [Step] {
+    if pass.describes(steps) {
+      one_by_one(capacity, 0, repeated(steps, times)) == empty
+        and one_by_one(capacity, capacity, repeated(steps, times)) == full
+    }
+  } by {
+    repeats_split(steps, 1, times - 1)
+    prove steps + repeated(steps, times - 1) == repeated(steps, times)
+    if pass.describes(steps) { passes_join(pass, pass, times - 1, steps, steps) }
+  }
 }

@@ -1,5 +1,5 @@
 // Compares the package with a tank that moves one unit at a time, and so shares no formula with it.
-import level { Amount, Outcome, Step, summarize }
+import level { Amount, Outcome, Step, summarize, summarize_repeated }
 
 fn pour_one(edit tank: Outcome) {
   tank.offered += 1
@@ -81,5 +81,20 @@ test "every run of four steps in a tiny tank matches, when it's joined from its 
         expect summary.apply(start) == unit_by_unit(4, start, first + second)
       }
     }
+  }
+}
+
+test "repeating matches the steps written out" (capacity: Depth, small: List<SmallStep>) {
+  steps = as_steps(small)
+  once = summarize(capacity, steps)
+  var written_out = List<Step>()
+  for times in 0..=8 {
+    summary = summarize_repeated(capacity, steps, times)
+    for start in 0..=capacity {
+      expect summary.apply(start) == unit_by_unit(capacity, start, written_out)
+    }
+
+    if once.end_capacity() == capacity { expect once.repeat(times) == summary }
+    written_out.extend(steps)
   }
 }
