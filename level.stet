@@ -43,6 +43,15 @@ pub type Summary {
 }
   claim are_extremes(@start_capacity, @from_empty.ledger(), @from_full.ledger())
 
+// Every level from lowest to highest, including both.
+pub data Levels { lowest: Amount, highest: Amount } where lowest <= highest
+
+pub fn Levels.has(self, level: Int) -> Bool {
+  claim result == includes(self, level)
+
+  @lowest <= level <= @highest
+}
+
 pub data StartOutOfRange { start: Int, capacity: Amount }
 
 pub StartOutOfRange is Shown {
@@ -95,22 +104,16 @@ pub fn Summary.end_capacity(self) -> Amount { @from_empty.capacity }
 pub fn Summary.apply(self, start: Int) -> Outcome fails StartOutOfRange {
   claim succeeds == (0 <= start <= @start_capacity)
   claim if succeeds { result.ledger().accounts_for(start) }
-  claim if succeeds {
-    every steps: [Step] {
-      if @describes(steps) { result.ledger() == one_by_one(@start_capacity, start, steps) }
+  claim every steps: [Step] {
+    if succeeds and @describes(steps) {
+      result.ledger() == one_by_one(@start_capacity, start, steps)
     }
+  } by {
+    summary_matches_steps(self, start, steps)
   }
 
   if not (0 <= start <= @start_capacity) {
     fail StartOutOfRange { start, capacity: @start_capacity }
-  }
-
-  prove every steps: [Step] {
-    if @describes(steps) {
-      @ledger_from(start) == one_by_one(@start_capacity, start, steps)
-    }
-  } by {
-    extremes_settle_every_start(@start_capacity, start, steps)
   }
 
   @outcome_from(start)
@@ -207,6 +210,65 @@ pub fn summarize_repeated(capacity: Amount, steps: [Step], times: Count) -> Summ
   two_passes = first_pass.join(later_pass)
   proof passes_join(two_passes, later_pass, times - 2, steps + steps, steps)
   two_passes.then_passes(later_pass, times - 2)
+}
+
+// The starts from which nothing spills, or none if it spills even from empty.
+pub fn Summary.starts_without_spill(self) -> Levels? {
+  claim every steps: [Step] {
+    every start: Int {
+      if @describes(steps) {
+        includes(result, start) == never_spills(@start_capacity, start, steps)
+      }
+    }
+  } by {
+    summary_matches_steps(self, start, steps)
+  }
+
+  if @from_empty.spilled > 0 { return none }
+  Levels { lowest: 0, highest: @start_capacity - @avoidable_spill() }
+}
+
+// The starts from which nothing runs short, or none if it runs short even from full.
+pub fn Summary.starts_without_shortfall(self) -> Levels? {
+  claim every steps: [Step] {
+    every start: Int {
+      if @describes(steps) {
+        includes(result, start) == never_runs_short(@start_capacity, start, steps)
+      }
+    }
+  } by {
+    summary_matches_steps(self, start, steps)
+  }
+
+  if @from_full.shortfall > 0 { return none }
+  Levels { lowest: @avoidable_shortfall(), highest: @start_capacity }
+}
+
+// The starts from which nothing spills or runs short, or none if there aren't any.
+pub fn Summary.safe_starts(self) -> Levels? {
+  claim every steps: [Step] {
+    every start: Int {
+      if @describes(steps) {
+        includes(result, start) == is_safe_start(@start_capacity, start, steps)
+      }
+    }
+  } by {
+    summary_matches_steps(self, start, steps)
+  }
+
+  // The two ranges always overlap, since no unit of the start both covers a shortfall and spills.
+  enough = try @starts_without_shortfall()
+  not_too_much = try @starts_without_spill()
+  Levels { lowest: enough.lowest, highest: not_too_much.highest }
+}
+
+// Whether nothing spills or runs short from this start. One outside the limits is never safe.
+pub fn Summary.is_safe(self, start: Int) -> Bool {
+  claim every steps: [Step] {
+    if @describes(steps) { result == is_safe_start(@start_capacity, start, steps) }
+  }
+
+  @safe_starts() is some(starts) and starts.has(start)
 }
 
 fn Summary.check_leads_into(self, next: Summary) fails CapacityMismatch {

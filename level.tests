@@ -142,3 +142,31 @@ test "repeats add up" (capacity: Amount, steps: List<Step>, a: u32, b: u32) {
   pass = summarize(capacity, steps).then_steps([:set_capacity(capacity)])
   expect pass.repeat(a).then(pass.repeat(b)) == pass.repeat(Int(a) + b)
 }
+
+test "the safe starts leave both enough and enough room" {
+  summary = summarize(10, [:withdraw(3), :add(7)])
+  expect summary.starts_without_shortfall() == Levels { lowest: 3, highest: 10 }
+  expect summary.starts_without_spill() == Levels { lowest: 0, highest: 6 }
+  expect summary.safe_starts() == Levels { lowest: 3, highest: 6 }
+}
+
+test "touching empty and full is safe" {
+  expect summarize(10, [:withdraw(3), :add(10)]).safe_starts() == Levels { lowest: 3, highest: 3 }
+}
+
+test "a swing that's wider than the tank has no safe start" {
+  summary = summarize(10, [:withdraw(3), :add(11)])
+  expect summary.starts_without_shortfall() == Levels { lowest: 3, highest: 10 }
+  expect summary.starts_without_spill() is none
+  expect summary.safe_starts() is none
+}
+
+test "the safe starts narrow as a loss is repeated" {
+  day = summarize(1000, [:add(2), :withdraw(3)])
+  expect day.repeat(998).safe_starts() == Levels { lowest: 998, highest: 998 }
+  expect day.repeat(999).safe_starts() is none
+}
+
+test "a start outside the limits isn't safe" {
+  expect not summarize(10, []).is_safe(each(-1, 11, largest, Int.min_value()))
+}

@@ -84,3 +84,19 @@ pub spec fn overflows(capacity: Int, steps: [Step]) -> Bool {
 pub spec fn repeated(steps: [Step], times: Int) -> [Step] {
   if times <= 0 { [] } else { repeated(steps, times - 1) + steps }
 }
+
+pub spec fn never_spills(capacity: Int, start: Int, steps: [Step]) -> Bool {
+  0 <= start <= capacity and one_by_one(capacity, start, steps).spilled == 0
+}
+
+pub spec fn never_runs_short(capacity: Int, start: Int, steps: [Step]) -> Bool {
+  0 <= start <= capacity and one_by_one(capacity, start, steps).shortfall == 0
+}
+
+pub spec fn is_safe_start(capacity: Int, start: Int, steps: [Step]) -> Bool {
+  never_spills(capacity, start, steps) and never_runs_short(capacity, start, steps)
+}
+
+pub spec fn includes(levels: Levels?, level: Int) -> Bool {
+  levels is some(range) and range.lowest <= level <= range.highest
+}

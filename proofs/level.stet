@@ -82,6 +82,16 @@ proof fn extremes_settle_every_start(capacity: Int, start: Int, steps: [Step]) {
   }
 }
 
+proof fn summary_matches_steps(summary: Summary, start: Int, steps: [Step]) {
+  spec capacity = summary.start_capacity
+
+  claim if summary.describes(steps) and 0 <= start <= capacity {
+    summary.ledger_from(start) == one_by_one(capacity, start, steps)
+  }
+
+  if 0 <= start <= capacity { extremes_settle_every_start(capacity, start, steps) }
+}
+
 spec fn Ledger.followed_by(self, later: Ledger) -> Ledger {
   Ledger {
     ..later,

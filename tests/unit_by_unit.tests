@@ -98,3 +98,14 @@ test "repeating matches the steps written out" (capacity: Depth, small: List<Sma
     written_out.extend(steps)
   }
 }
+
+test "working backward matches trying every start" (capacity: Depth, small: List<SmallStep>) {
+  steps = as_steps(small)
+  summary = summarize(capacity, steps)
+  for start in 0..=capacity {
+    tank = unit_by_unit(capacity, start, steps)
+    expect (summary.starts_without_spill()?.has(start) else false) == (tank.spilled == 0)
+    expect (summary.starts_without_shortfall()?.has(start) else false) == (tank.shortfall == 0)
+    expect summary.is_safe(start) == (tank.spilled == 0 and tank.shortfall == 0)
+  }
+}
