@@ -1,6 +1,6 @@
 // Laws about several calls, made as a user would make them. This file is only here for its proofs,
 // and the package's users can't import it.
-import ./level { Amount, Step, Summary, one_by_one, summarize }
+import ./level { Amount, Ledger, Step, Summary, is_safe_start, one_by_one, summarize }
 
 // Joining the summaries of a list's two parts never fails, and gives the summary of the whole. Each
 // part can be split again, so this covers every grouping.
@@ -18,31 +18,34 @@ pub fn any_split_gives_the_same_summary(capacity: Amount, steps: [Step], at: Int
 
 // From a start that's called safe, each step finds the units or the room that it needs. This looks
 // only at the level before the step, so it doesn't depend on how spills and shortfalls are counted.
-pub proof fn a_safe_start_meets_every_step(summary: Summary, start: Int, steps: [Step], at: Int) {
-  require summary.describes(steps), summary.is_safe(start), 0 <= at < steps.size
+pub fn is_called_safe(summary: Summary, start: Int, steps: [Step], at: Int) -> Bool {
+  proved require summary.describes(steps), 0 <= at < steps.size
 
-  spec before = one_by_one(summary.start_capacity, start, steps[..at])
+  claim if result {
+    can_take(one_by_one(summary.start_capacity, start, steps[..at]), steps[at])
+  }
 
-  claim match steps[at] {
+  if not summary.is_safe(start) { return false }
+  proof no_loss_means_every_step_fits(summary.start_capacity, start, steps, at)
+  true
+}
+
+spec fn can_take(before: Ledger, step: Step) -> Bool {
+  match step {
     :add(amount) => before.level + amount <= before.capacity
     :withdraw(amount) => amount <= before.level
     :top_up => true
     :reset(target) => target <= before.capacity
     :set_capacity(capacity) => before.level <= capacity
   }
-
-  losses_only_grow(summary.start_capacity, start, steps, at + 1)
 }
 
-proof fn losses_only_grow(capacity: Int, start: Int, steps: [Step], done: Int) {
-  require 0 <= done <= steps.size
+proof fn no_loss_means_every_step_fits(capacity: Int, start: Int, steps: [Step], at: Int) {
+  require is_safe_start(capacity, start, steps), 0 <= at < steps.size
 
-  spec partway = one_by_one(capacity, start, steps[..done])
-  spec whole = one_by_one(capacity, start, steps)
+  claim can_take(one_by_one(capacity, start, steps[..at]), steps[at])
 
-  claim partway.spilled <= whole.spilled and partway.shortfall <= whole.shortfall
-
-  if done < steps.size {
-    losses_only_grow(capacity, start, steps[..steps.size - 1], done)
+  if at < steps.size - 1 {
+    no_loss_means_every_step_fits(capacity, start, steps[..steps.size - 1], at)
   }
 }
