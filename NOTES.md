@@ -19,3 +19,10 @@ Each of these was settled in favor of a summary that is both exact and of a fixe
 4. The level is never below empty or above the capacity, and no total is negative.
 5. A start is called safe only if nothing spills or runs short, and no such start is left out.
 6. A total that is too large to hold is refused, and never wrapped or rounded.
+
+## Other rules
+- Reaching exactly empty or exactly full is safe.
+- What a top-up or a reset offers isn't a shortfall, and what a reset removes isn't a spill.
+- `is_safe` returns false for a start outside the limits, and doesn't fail.
+- Repeating a run 0 times gives the empty run, and once gives the run itself, even if it changes the
+  capacity.

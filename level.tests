@@ -170,3 +170,11 @@ test "the safe starts narrow as a loss is repeated" {
 test "a start outside the limits isn't safe" {
   expect not summarize(10, []).is_safe(each(-1, 11, largest, Int.min_value()))
 }
+
+test "the example in the README" {
+  week = summarize(100, [:withdraw(30), :add(50), :withdraw(25)]).repeat(7)
+  outcome = week.apply(40)
+  expect outcome.level == 25 and outcome.shortfall == 20
+  expect week.safe_starts() == Levels { lowest: 60, highest: 80 }
+  expect week.then_steps([:top_up]).repeat(1_000_000_000).apply(100).spilled == 20_000_000_000
+}
