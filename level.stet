@@ -83,6 +83,7 @@ pub fn summarize(capacity: Amount, steps: [Step]) -> Summary {
   var from_empty = Outcome { capacity, level: 0 }
   var from_full = Outcome { capacity, level: capacity }
   for at, step in steps {
+    // Both outcomes are those of the steps so far.
     invariant from_empty.ledger() == one_by_one(capacity, 0, steps[..at])
     invariant from_full.ledger() == one_by_one(capacity, capacity, steps[..at])
 
@@ -252,8 +253,6 @@ pub fn Summary.safe_starts(self) -> Levels? {
         includes(result, start) == is_safe_start(@start_capacity, start, steps)
       }
     }
-  } by {
-    summary_matches_steps(self, start, steps)
   }
 
   // The two ranges always overlap, since no unit of the start both covers a shortfall and spills.
@@ -291,7 +290,6 @@ fn Summary.then_passes(self, pass: Summary, count: Count) -> Summary fails Total
     result.from_empty.ledger() == empty and result.from_full.ledger() == full
   }
 
-  proof passes_keep_extremes(self, pass, count)
   Summary {
     start_capacity: @start_capacity,
     from_empty: @from_empty.followed_by(pass.cycle_from(@from_empty.level, count)),
@@ -349,7 +347,6 @@ fn Summary.join(self, next: Summary) -> Summary fails TotalTooLarge {
     summaries_join(self, next, first, second)
   }
 
-  proof join_keeps_extremes(@start_capacity, @from_empty.ledger(), @from_full.ledger(), next)
   Summary {
     start_capacity: @start_capacity,
     from_empty: @from_empty.followed_by(next.outcome_from(@from_empty.level)),

@@ -12,7 +12,6 @@ pub fn any_split_gives_the_same_summary(capacity: Amount, steps: [Step], at: Int
   whole = summarize(capacity, steps)
   first = summarize(capacity, steps[..at])
   second = summarize(first.end_capacity(), steps[at..])
-  prove steps[..at] + steps[at..] == steps
   first.then(second) == whole
 }
 

@@ -1,4 +1,4 @@
-// Why two outcomes are enough to describe a run.
+// Why two outcomes are enough to describe a run, to join it to another and to repeat it.
 part of level
 
 // What holds between a run's outcomes from empty and from full. A higher start never ends lower,
@@ -44,12 +44,6 @@ spec fn Summary.ledger_from(self, start: Int) -> Ledger {
   between(@start_capacity, @from_empty.ledger(), @from_full.ledger(), start)
 }
 
-proof fn step_keeps_extremes(capacity: Int, empty: Ledger, full: Ledger, step: Step) {
-  require are_extremes(capacity, empty, full)
-
-  claim are_extremes(capacity, empty.after(step), full.after(step))
-}
-
 proof fn step_keeps_between(capacity: Int, empty: Ledger, full: Ledger, start: Int, step: Step) {
   require are_extremes(capacity, empty, full), 0 <= start <= capacity
 
@@ -77,7 +71,6 @@ proof fn extremes_settle_every_start(capacity: Int, start: Int, steps: [Step]) {
     empty = one_by_one(capacity, 0, earlier)
     full = one_by_one(capacity, capacity, earlier)
     extremes_settle_every_start(capacity, start, earlier)
-    step_keeps_extremes(capacity, empty, full, last)
     step_keeps_between(capacity, empty, full, start, last)
   }
 }
@@ -122,16 +115,11 @@ proof fn summaries_join(summary: Summary, next: Summary, first: [Step], second: 
   claim one_by_one(capacity, 0, first + second) == summary.from_empty.ledger().through(next)
   claim one_by_one(capacity, capacity, first + second) == summary.from_full.ledger().through(next)
 
+  // The argument is the same from empty and from full.
   runs_join(capacity, 0, first, second)
   runs_join(capacity, capacity, first, second)
   extremes_settle_every_start(next.start_capacity, summary.from_empty.level, second)
   extremes_settle_every_start(next.start_capacity, summary.from_full.level, second)
-}
-
-proof fn join_keeps_extremes(capacity: Int, empty: Ledger, full: Ledger, next: Summary) {
-  require are_extremes(capacity, empty, full), empty.capacity == next.start_capacity
-
-  claim are_extremes(capacity, empty.through(next), full.through(next))
 }
 
 proof fn repeats_split(steps: [Step], a: Int, b: Int) {
@@ -155,9 +143,6 @@ proof fn overflow_spreads(capacity: Int, first: [Step], second: [Step]) {
   require capacity >= 0
 
   claim if overflows(capacity, first) { overflows(capacity, first + second) }
-
-  runs_join(capacity, 0, first, second)
-  runs_join(capacity, capacity, first, second)
 }
 
 // Whether the run can follow itself, and can end at this level.
@@ -194,10 +179,7 @@ proof fn cycles_account(pass: Summary, start: Int, count: Int) {
 
   claim pass.cycled(start, count).accounts_for(start)
 
-  if count > 0 {
-    cycles_account(pass, start, count - 1)
-    one_more_pass(pass, start, count - 1)
-  }
+  if count > 0 { cycles_account(pass, start, count - 1) }
 }
 
 proof fn cycles_match_steps(pass: Summary, start: Int, count: Int, steps: [Step]) {
@@ -234,35 +216,11 @@ proof fn passes_join(summary: Summary, pass: Summary, count: Int, first: [Step],
   claim one_by_one(capacity, capacity, whole)
     == summary.from_full.ledger().through_passes(pass, count)
 
+  // The argument is the same from empty and from full.
   runs_join(capacity, 0, first, repeated(steps, count))
-  runs_join(capacity, capacity, first, repeated(steps, count))
   cycles_match_steps(pass, summary.from_empty.level, count, steps)
+  runs_join(capacity, capacity, first, repeated(steps, count))
   cycles_match_steps(pass, summary.from_full.level, count, steps)
-}
-
-proof fn passes_keep_extremes(summary: Summary, pass: Summary, count: Int) {
-  require summary.leads_into_cycle(pass), count >= 0
-
-  spec empty = summary.from_empty.ledger()
-  spec full = summary.from_full.ledger()
-
-  claim are_extremes(
-    summary.start_capacity,
-    empty.through_passes(pass, count),
-    full.through_passes(pass, count),
-  )
-
-  if count > 0 {
-    passes_keep_extremes(summary, pass, count - 1)
-    one_more_pass(pass, empty.level, count - 1)
-    one_more_pass(pass, full.level, count - 1)
-    join_keeps_extremes(
-      summary.start_capacity,
-      empty.through_passes(pass, count - 1),
-      full.through_passes(pass, count - 1),
-      pass,
-    )
-  }
 }
 
 proof fn passes_repeat(pass: Summary, times: Int) {
@@ -279,7 +237,6 @@ proof fn passes_repeat(pass: Summary, times: Int) {
     }
   } by {
     repeats_split(steps, 1, times - 1)
-    prove steps + repeated(steps, times - 1) == repeated(steps, times)
     if pass.describes(steps) { passes_join(pass, pass, times - 1, steps, steps) }
   }
 }
