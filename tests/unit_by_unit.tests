@@ -1,5 +1,5 @@
 // Compares the package with a tank that moves one unit at a time, and so shares no formula with it.
-import level { Amount, Outcome, Step, summarize, summarize_repeated }
+import level { Amount, Levels, Outcome, Step, Summary, summarize, summarize_repeated }
 
 fn pour_one(edit tank: Outcome) {
   tank.offered += 1
@@ -63,17 +63,23 @@ test "a summary matches the tank from every start" (capacity: Depth, small: List
   }
 }
 
-test "every run of four steps in a tiny tank matches, when it's joined from its halves" {
+// Every run of two steps, with amounts from nothing to more than a tank of 4 holds.
+fn pairs_of_steps() -> List<List<Step>> {
   var choices: List<Step> = [:top_up]
   for n in [0, 1, 2, 5] {
     choices.extend([:add(n), :withdraw(n), :reset(n), :set_capacity(n)])
   }
 
-  var halves = List<List<Step>>()
+  var pairs = List<List<Step>>()
   for a in choices {
-    for b in choices { halves.push([a, b]) }
+    for b in choices { pairs.push([a, b]) }
   }
 
+  pairs
+}
+
+test "every run of four steps in a tiny tank matches, when it's joined from its halves" {
+  halves = pairs_of_steps()
   for first in halves {
     for second in halves {
       summary = summarize(4, first).then_steps(second)
@@ -107,5 +113,75 @@ test "working backward matches trying every start" (capacity: Depth, small: List
     expect (summary.starts_without_spill()?.has(start) else false) == (tank.spilled == 0)
     expect (summary.starts_without_shortfall()?.has(start) else false) == (tank.shortfall == 0)
     expect summary.is_safe(start) == (tank.spilled == 0 and tank.shortfall == 0)
+  }
+}
+
+fn listed(levels: Levels?) -> List<Int> {
+  var starts = List<Int>()
+  if levels is some(range) {
+    for start in range.lowest..=range.highest { starts.push(start) }
+  }
+
+  starts
+}
+
+// Tries the tank from every start, and expects the summary to name just those that went well.
+fn expect_same_safe_starts(summary: Summary, capacity: Amount, steps: [Step]) {
+  var without_spill = List<Int>(), without_shortfall = List<Int>(), safe = List<Int>()
+  for start in 0..=capacity {
+    tank = unit_by_unit(capacity, start, steps)
+    if tank.spilled == 0 { without_spill.push(start) }
+    if tank.shortfall == 0 { without_shortfall.push(start) }
+    if tank.spilled == 0 and tank.shortfall == 0 { safe.push(start) }
+  }
+
+  expect listed(summary.starts_without_spill()) == without_spill
+  expect listed(summary.starts_without_shortfall()) == without_shortfall
+  expect listed(summary.safe_starts()) == safe
+  for start in -1..=capacity + 1 { expect summary.is_safe(start) == safe.has(start) }
+}
+
+// A long random run almost never has a safe start, so these are short.
+type ShortRun = List<SmallStep> where it.size <= 4
+
+test "a joined summary has the tank's safe starts" (capacity: Depth, a: ShortRun, b: ShortRun) {
+  first = summarize(capacity, as_steps(a))
+  second = summarize(first.end_capacity(), as_steps(b))
+  expect_same_safe_starts(first.then(second), capacity, as_steps(a + b))
+  expect_same_safe_starts(first.then_steps(as_steps(b)), capacity, as_steps(a + b))
+}
+
+test "every joined run of four steps in a tiny tank has the tank's safe starts" {
+  halves = pairs_of_steps()
+  for first in halves {
+    summary = summarize(4, first)
+    for second in halves {
+      joined = summary.then(summarize(summary.end_capacity(), second))
+      expect_same_safe_starts(joined, 4, first + second)
+    }
+  }
+}
+
+fn expect_same_safe_starts_when_repeated(capacity: Amount, steps: [Step], most_times: Amount) {
+  once = summarize(capacity, steps)
+  var written_out = List<Step>()
+  for times in 0..=most_times {
+    expect_same_safe_starts(summarize_repeated(capacity, steps, times), capacity, written_out)
+    if once.end_capacity() == capacity {
+      expect_same_safe_starts(once.repeat(times), capacity, written_out)
+    }
+
+    written_out.extend(steps)
+  }
+}
+
+test "a repeated summary has the tank's safe starts" (capacity: Depth, small: ShortRun) {
+  expect_same_safe_starts_when_repeated(capacity, as_steps(small), 8)
+}
+
+// Nine passes are enough for a drift of one unit to use up every safe start.
+test "every repeated pair of steps has the tank's safe starts" {
+  for capacity in 0..=7 {
+    for steps in pairs_of_steps() { expect_same_safe_starts_when_repeated(capacity, steps, 9) }
   }
 }
