@@ -15,7 +15,7 @@ fn draw_one(edit tank: Outcome) {
   }
 }
 
-fn unit_by_unit(capacity: Amount, start: Amount, steps: [Step]) -> Outcome {
+pub fn unit_by_unit(capacity: Amount, start: Amount, steps: [Step]) -> Outcome {
   var tank = Outcome { capacity, level: start }
   for step in steps {
     match step {
@@ -41,11 +41,11 @@ fn unit_by_unit(capacity: Amount, start: Amount, steps: [Step]) -> Outcome {
 }
 
 // Flows are smaller than the tank, so that different starts stay apart for several steps.
-type Flow = Int where 0 <= it <= 7
-type Depth = Int where 0 <= it <= 20
-type SmallStep = add(Flow) | withdraw(Flow) | top_up | reset(Depth) | set_capacity(Depth)
+pub type Flow = Int where 0 <= it <= 7
+pub type Depth = Int where 0 <= it <= 20
+pub type SmallStep = add(Flow) | withdraw(Flow) | top_up | reset(Depth) | set_capacity(Depth)
 
-fn as_steps(small: [SmallStep]) -> List<Step> {
+pub fn as_steps(small: [SmallStep]) -> List<Step> {
   small.map(step => match step {
     :add(amount) => Step.add(amount)
     :withdraw(amount) => Step.withdraw(amount)
@@ -142,7 +142,7 @@ fn expect_same_safe_starts(summary: Summary, capacity: Amount, steps: [Step]) {
 }
 
 // A long random run almost never has a safe start, so these are short.
-type ShortRun = List<SmallStep> where it.size <= 4
+pub type ShortRun = List<SmallStep> where it.size <= 4
 
 test "a joined summary has the tank's safe starts" (capacity: Depth, a: ShortRun, b: ShortRun) {
   first = summarize(capacity, as_steps(a))
