@@ -83,6 +83,14 @@ test "grouping makes no difference" (
   expect first.then(second.then(third)) == whole
 }
 
+test "runs are equal if they do the same, and totals count as well as levels" {
+  expect summarize(10, [:add(3), :add(4)]) == summarize(10, [:add(7)])
+  expect summarize(10, [:top_up]) == summarize(10, [:reset(10)])
+  expect summarize(10, [:add(10)]) != summarize(10, [:top_up])
+  expect summarize(10, [:withdraw(10)]) != summarize(10, [:reset(0)])
+  expect summarize(10, [:set_capacity(0)]) != summarize(9, [:set_capacity(0)])
+}
+
 test "repeating no times is an empty run, and once is the run itself" {
   summary = summarize(10, [:add(3), :set_capacity(6)])
   expect summary.repeat(0) == summarize(10, [])

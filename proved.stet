@@ -15,6 +15,34 @@ pub fn any_split_gives_the_same_summary(capacity: Amount, steps: [Step], at: Int
   first.then(second) == whole
 }
 
+// `==` compares what two runs do, whatever steps they take to do it.
+pub fn are_equal(a: Summary, b: Summary, a_steps: [Step], b_steps: [Step]) -> Bool {
+  proved require a.describes(a_steps), b.describes(b_steps)
+
+  spec capacity = a.start_capacity
+
+  claim result
+    == (b.start_capacity == capacity and every start in 0..=capacity {
+      one_by_one(capacity, start, a_steps) == one_by_one(capacity, start, b_steps)
+    })
+
+  prove every start in 0..=capacity {
+    if a == b {
+      one_by_one(capacity, start, a_steps) == one_by_one(capacity, start, b_steps)
+    }
+  } by {
+    prove if a.apply(start) returns outcome {
+      outcome.ledger() == one_by_one(capacity, start, a_steps)
+    }
+
+    prove if b.apply(start) returns outcome {
+      outcome.ledger() == one_by_one(capacity, start, b_steps)
+    }
+  }
+
+  a == b
+}
+
 // From a start that's called safe, each step finds the units or the room that it needs. This looks
 // only at the level before the step, so it doesn't depend on how spills and shortfalls are counted.
 pub fn is_called_safe(summary: Summary, start: Int, steps: [Step], at: Int) -> Bool {

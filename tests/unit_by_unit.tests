@@ -185,3 +185,16 @@ test "every repeated pair of steps has the tank's safe starts" {
     for steps in pairs_of_steps() { expect_same_safe_starts_when_repeated(capacity, steps, 9) }
   }
 }
+
+fn from_every_start(capacity: Amount, steps: [Step]) -> List<Outcome> {
+  List.filled_by(capacity + 1, start => unit_by_unit(capacity, start, steps))
+}
+
+test "summaries are equal just when the tank can't tell their runs apart" {
+  runs = pairs_of_steps().map(steps => (summarize(4, steps), from_every_start(4, steps)))
+  for (summary, outcomes) in runs {
+    for (other, other_outcomes) in runs {
+      expect (summary == other) == (outcomes == other_outcomes)
+    }
+  }
+}
