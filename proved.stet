@@ -2,6 +2,8 @@
 // and the package's users can't import it.
 import ./level { Amount, Ledger, Step, Summary, is_safe_start, one_by_one, summarize }
 
+part proofs/tank
+
 // Joining the summaries of a list's two parts never fails, and gives the summary of the whole. Each
 // part can be split again, so this covers every grouping.
 pub fn any_split_gives_the_same_summary(capacity: Amount, steps: [Step], at: Int) -> Bool {
