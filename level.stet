@@ -99,11 +99,27 @@ pub fn summarize(capacity: Amount, steps: [Step]) -> Summary {
   Summary { start_capacity: capacity, from_empty, from_full }
 }
 
-pub fn Summary.end_capacity(self) -> Amount { @from_empty.capacity }
+pub fn Summary.end_capacity(self) -> Amount {
+  claim every steps: [Step] {
+    every start in 0..=@start_capacity {
+      if @describes(steps) { result == one_by_one(@start_capacity, start, steps).capacity }
+    }
+  } by {
+    summary_matches_steps(self, start, steps)
+  }
+
+  @from_empty.capacity
+}
 
 // Returns what the run does from this starting level.
 pub fn Summary.apply(self, start: Int) -> Outcome fails StartOutOfRange {
-  claim succeeds == (0 <= start <= @start_capacity)
+  claim if 0 <= start <= @start_capacity {
+    succeeds
+  } else {
+    fails StartOutOfRange(refusal)
+      and refusal == StartOutOfRange { start, capacity: @start_capacity }
+  }
+
   claim if succeeds { result.ledger().accounts_for(start) }
   claim every steps: [Step] {
     if succeeds and @describes(steps) {
@@ -123,7 +139,9 @@ pub fn Summary.apply(self, start: Int) -> Outcome fails StartOutOfRange {
 // Summarizes this run followed by the next, which has to start with this one's end_capacity().
 pub fn Summary.then(self, next: Summary) -> Summary fails CapacityMismatch | TotalTooLarge {
   claim if @end_capacity() != next.start_capacity {
-    fails CapacityMismatch
+    fails CapacityMismatch { ends_with, next_starts_with }
+      and ends_with == @end_capacity()
+      and next_starts_with == next.start_capacity
   } else {
     succeeds or fails TotalTooLarge
   }
@@ -169,7 +187,14 @@ pub fn Summary.then_steps(self, steps: [Step]) -> Summary fails TotalTooLarge {
 pub fn Summary.repeat(self, times: Count) -> Summary fails CapacityMismatch | TotalTooLarge {
   spec can_repeat = times <= 1 or @end_capacity() == @start_capacity
 
-  claim if can_repeat { succeeds or fails TotalTooLarge } else { fails CapacityMismatch }
+  claim if can_repeat {
+    succeeds or fails TotalTooLarge
+  } else {
+    fails CapacityMismatch { ends_with, next_starts_with }
+      and ends_with == @end_capacity()
+      and next_starts_with == @start_capacity
+  }
+
   claim if succeeds { result.start_capacity == @start_capacity }
   claim every steps: [Step] {
     if @describes(steps) and can_repeat {

@@ -80,6 +80,17 @@ pub spec fn overflows(capacity: Int, steps: [Step]) -> Bool {
     or one_by_one(capacity, capacity, steps).largest_total() > i128.max_value()
 }
 
+// So `overflows` leaves out no start.
+pub proof fn limits_have_the_largest_totals(capacity: Int, start: Int, steps: [Step]) {
+  require 0 <= start <= capacity
+
+  claim if one_by_one(capacity, start, steps).largest_total() > i128.max_value() {
+    overflows(capacity, steps)
+  }
+
+  extremes_settle_every_start(capacity, start, steps)
+}
+
 // The steps, written out that many times.
 pub spec fn repeated(steps: [Step], times: Int) -> [Step] {
   if times <= 0 { [] } else { repeated(steps, times - 1) + steps }
