@@ -59,6 +59,22 @@ pub fn is_called_safe(summary: Summary, start: Int, steps: [Step], at: Int) -> B
   true
 }
 
+// And no such start is left out, even if it takes the level to exactly empty or exactly full.
+pub fn is_called_unsafe(summary: Summary, start: Int, steps: [Step]) -> Bool {
+  proved require summary.describes(steps), 0 <= start <= summary.start_capacity
+
+  claim if result { not every_step_fits(summary.start_capacity, start, steps) }
+
+  proof fitting_steps_lose_nothing(summary.start_capacity, start, steps)
+  not summary.is_safe(start)
+}
+
+spec fn every_step_fits(capacity: Int, start: Int, steps: [Step]) -> Bool {
+  every at in 0..steps.size {
+    can_take(one_by_one(capacity, start, steps[..at]), steps[at])
+  }
+}
+
 spec fn can_take(before: Ledger, step: Step) -> Bool {
   match step {
     :add(amount) => before.level + amount <= before.capacity
@@ -76,5 +92,17 @@ proof fn no_loss_means_every_step_fits(capacity: Int, start: Int, steps: [Step],
 
   if at < steps.size - 1 {
     no_loss_means_every_step_fits(capacity, start, steps[..steps.size - 1], at)
+  }
+}
+
+proof fn fitting_steps_lose_nothing(capacity: Int, start: Int, steps: [Step]) {
+  require 0 <= start <= capacity
+
+  claim if every_step_fits(capacity, start, steps) { is_safe_start(capacity, start, steps) }
+
+  if steps.size > 0 {
+    earlier = steps[..steps.size - 1]
+    prove every at in 0..earlier.size { earlier[..at] == steps[..at] }
+    fitting_steps_lose_nothing(capacity, start, earlier)
   }
 }
