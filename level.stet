@@ -3,8 +3,12 @@
 // The level stops at empty and at full, so the changes can't simply be summed. But what a run does
 // from empty and what it does from full settle what it does from every start in between, so a
 // Summary keeps just those two outcomes.
+//
+// `cost.steps()` counts a loop's iterations, so a call that's limited to 0 takes constant time.
 
 pub module
+
+import cost
 
 part model, proofs/level
 
@@ -78,6 +82,8 @@ pub TotalTooLarge is Shown {
 
 // Summarizes the steps, for something that holds `capacity` units before the first of them.
 pub fn summarize(capacity: Amount, steps: [Step]) -> Summary {
+  claim cost.steps() <= steps.size
+  claim never allocates
   claim result.start_capacity == capacity and result.describes(steps)
 
   var from_empty = Outcome { capacity, level: 0 }
@@ -113,6 +119,8 @@ pub fn Summary.end_capacity(self) -> Amount {
 
 // Returns what the run does from this starting level.
 pub fn Summary.apply(self, start: Int) -> Outcome fails StartOutOfRange {
+  claim cost.steps() <= 0
+  claim never allocates
   claim if 0 <= start <= @start_capacity {
     succeeds
   } else {
@@ -138,6 +146,8 @@ pub fn Summary.apply(self, start: Int) -> Outcome fails StartOutOfRange {
 
 // Summarizes this run followed by the next, which has to start with this one's end_capacity().
 pub fn Summary.then(self, next: Summary) -> Summary fails CapacityMismatch | TotalTooLarge {
+  claim cost.steps() <= 0
+  claim never allocates
   claim if @end_capacity() != next.start_capacity {
     fails CapacityMismatch { ends_with, next_starts_with }
       and ends_with == @end_capacity()
@@ -168,6 +178,8 @@ pub fn Summary.then(self, next: Summary) -> Summary fails CapacityMismatch | Tot
 
 // Summarizes this run followed by more steps, which start with whatever capacity it ends with.
 pub fn Summary.then_steps(self, steps: [Step]) -> Summary fails TotalTooLarge {
+  claim cost.steps() <= steps.size
+  claim never allocates
   claim if succeeds { result.start_capacity == @start_capacity }
   claim every first: [Step] {
     if @describes(first) {
@@ -185,6 +197,8 @@ pub fn Summary.then_steps(self, steps: [Step]) -> Summary fails TotalTooLarge {
 // Summarizes this run made `times` times over, in constant time. To run twice, it has to
 // end with the capacity that it starts with. For one that doesn't, use summarize_repeated.
 pub fn Summary.repeat(self, times: Count) -> Summary fails CapacityMismatch | TotalTooLarge {
+  claim cost.steps() <= 0
+  claim never allocates
   spec can_repeat = times <= 1 or @end_capacity() == @start_capacity
 
   claim if can_repeat {
@@ -217,6 +231,8 @@ pub fn Summary.repeat(self, times: Count) -> Summary fails CapacityMismatch | To
 // before it left.
 pub fn summarize_repeated(capacity: Amount, steps: [Step], times: Count) -> Summary
     fails TotalTooLarge {
+  claim cost.steps() <= 2 * steps.size
+  claim never allocates
   claim if succeeds {
     result.start_capacity == capacity and result.describes(repeated(steps, times))
   } else {
@@ -240,6 +256,8 @@ pub fn summarize_repeated(capacity: Amount, steps: [Step], times: Count) -> Summ
 
 // The starts from which nothing spills, or none if it spills even from empty.
 pub fn Summary.starts_without_spill(self) -> Levels? {
+  claim cost.steps() <= 0
+  claim never allocates
   claim every steps: [Step] {
     every start: Int {
       if @describes(steps) {
@@ -256,6 +274,8 @@ pub fn Summary.starts_without_spill(self) -> Levels? {
 
 // The starts from which nothing runs short, or none if it runs short even from full.
 pub fn Summary.starts_without_shortfall(self) -> Levels? {
+  claim cost.steps() <= 0
+  claim never allocates
   claim every steps: [Step] {
     every start: Int {
       if @describes(steps) {
@@ -272,6 +292,8 @@ pub fn Summary.starts_without_shortfall(self) -> Levels? {
 
 // The starts from which nothing spills or runs short, or none if there aren't any.
 pub fn Summary.safe_starts(self) -> Levels? {
+  claim cost.steps() <= 0
+  claim never allocates
   claim every steps: [Step] {
     every start: Int {
       if @describes(steps) {
@@ -288,6 +310,8 @@ pub fn Summary.safe_starts(self) -> Levels? {
 
 // Whether nothing spills or runs short from this start. One outside the limits is never safe.
 pub fn Summary.is_safe(self, start: Int) -> Bool {
+  claim cost.steps() <= 0
+  claim never allocates
   claim every steps: [Step] {
     if @describes(steps) { result == is_safe_start(@start_capacity, start, steps) }
   }
