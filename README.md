@@ -56,8 +56,9 @@ A level runs from 0 to the capacity, in whole units. To keep a reserve, count fr
 | `summary.start_capacity`, `summary.end_capacity()` | The capacity before and after the run. |
 
 A summary holds only its starting capacity and two outcomes, `from_empty` and `from_full`. Two
-summaries are `==` if their runs have the same outcome from every start. In bench/main.stet,
-summarizing took about 17 ns a step, `apply` 5 ns, `then` 20 ns and `repeat` 60 ns.
+summaries are `==` exactly when their runs start with the same capacity and have the same outcome
+from every start. In bench/main.stet, summarizing took about 17 ns a step, `apply` 5 ns, `then`
+20 ns and `repeat` 60 ns.
 
 ## Failures
 - `StartOutOfRange`: `apply` was given a start below 0 or above the starting capacity.
@@ -69,16 +70,35 @@ Amounts, capacities and counts can be any Int from 0 up. A negative one panics a
 outside input with `Amount.of(n)` or `Count.of(n)`, which return none for it.
 
 ## What's proved
-These hold for all steps, starts and counts. model.stet says what applying steps one by one means.
+These hold for all steps, starts and counts. model.stet says what applying steps one by one means,
+and it's proved to agree with a tank that moves one unit at a time (proofs/tank.stet).
 - A summary gives exactly the result of applying its steps one by one, however they were grouped.
 - Repeating a run gives exactly the result of writing it out that many times.
-- The start plus everything offered, less everything actually removed or spilled, equals the end,
-  and the end is between empty and full.
+- The start plus everything offered, less everything actually removed or spilled, equals the end.
+  The end is between empty and full, and no total is negative.
 - A start is called safe exactly when nothing spills or runs short, and likewise for each of the two
-  alone. From a safe start, every step finds the units or the room that it needs.
-- Each failure happens exactly in the case that's listed above, and nothing inside the package panics.
+  alone. It's also called safe exactly when every step finds the units or the room that it needs.
+- Two summaries are `==` exactly as described above, and `end_capacity()` is the capacity that the
+  run ends with from every start.
+- Each failure happens exactly in the case that's listed above, with the start and the capacities at
+  fault in its fields. Nothing inside the package panics.
+- `apply`, `then`, `repeat` and the calls about safe starts take constant time. `summarize` and
+  `then_steps` go through their steps once, and `summarize_repeated` at most twice, whatever the
+  count. The compiler also checks that none of these allocates memory.
+
+The proofs stop in two places. They can't show that the model and the tank both mean what the table
+of steps says. And their limits on time count loop iterations, not nanoseconds.
+
+## What's checked at run time
+A negative amount, capacity or count panics in your code, before it gets into the package. That's
+checked on every call where the compiler can't rule it out, and tests/negative_input.tests tries
+each way of passing one.
 
 ## What's only tested
-- That model.stet gives the steps the meanings in the table above. The tests use worked examples,
-  and compare the package with a tank that moves one unit at a time.
-- The fields and messages of failures, and the demo.
+- That the steps have the meanings in the table above. level.tests has worked examples, and two
+  more tanks are compared with the outcomes and safe starts of plain, joined and repeated summaries.
+  tests/unit_by_unit.tests tries every start of small tanks. tests/large_amounts.tests tries chosen
+  starts, with amounts and counts up to the largest Int and totals on both sides of the limit.
+- The messages of failures, and the demo.
+
+The times in nanoseconds were measured by hand, and no test checks them.
