@@ -33,10 +33,12 @@ pub fn are_equal(a: Summary, b: Summary, a_steps: [Step], b_steps: [Step]) -> Bo
       one_by_one(capacity, start, a_steps) == one_by_one(capacity, start, b_steps)
     }
   } by {
+    // Equal summaries give equal outcomes, and each of those is its own run's.
     prove if a.apply(start) returns outcome {
       outcome.ledger() == one_by_one(capacity, start, a_steps)
     }
 
+    // Likewise for the other run.
     prove if b.apply(start) returns outcome {
       outcome.ledger() == one_by_one(capacity, start, b_steps)
     }
@@ -102,7 +104,6 @@ proof fn fitting_steps_lose_nothing(capacity: Int, start: Int, steps: [Step]) {
 
   if steps.size > 0 {
     earlier = steps[..steps.size - 1]
-    prove every at in 0..earlier.size { earlier[..at] == steps[..at] }
     fitting_steps_lose_nothing(capacity, start, earlier)
   }
 }
