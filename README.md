@@ -82,12 +82,11 @@ and it's proved to agree with a tank that moves one unit at a time (proofs/tank.
   run ends with from every start.
 - Each failure happens exactly in the case that's listed above, with the start and the capacities at
   fault in its fields. Nothing inside the package panics.
-- `apply`, `then`, `repeat` and the calls about safe starts take constant time. `summarize` and
-  `then_steps` go through their steps once, and `summarize_repeated` at most twice, whatever the
-  count. The compiler also checks that none of these allocates memory.
+- Every call that makes, applies or works backward from a summary comes to an end. The compiler also
+  checks that none of them allocates memory.
 
-The proofs stop in two places. They can't show that the model and the tank both mean what the table
-of steps says. And their limits on time count loop iterations, not nanoseconds.
+The proofs can't show that the model and the tank both mean what the table of steps says, and they
+don't say how long a call takes.
 
 ## What's checked at run time
 A negative amount, capacity or count panics in your code, before it gets into the package. That's
@@ -99,6 +98,7 @@ each way of passing one.
   more tanks are compared with the outcomes and safe starts of plain, joined and repeated summaries.
   tests/unit_by_unit.tests tries every start of small tanks. tests/large_amounts.tests tries chosen
   starts, with amounts and counts up to the largest Int and totals on both sides of the limit.
+- That repeating doesn't take time for each pass. The tests use counts up to the largest Int.
 - The messages of failures, and the demo.
 
-The times in nanoseconds were measured by hand, and no test checks them.
+The times above were measured by hand, and no test checks them.

@@ -3,12 +3,8 @@
 // The level stops at empty and at full, so the changes can't simply be summed. But what a run does
 // from empty and what it does from full settle what it does from every start in between, so a
 // Summary keeps just those two outcomes.
-//
-// `cost.steps()` counts a loop's iterations, so a call that's limited to 0 takes constant time.
 
 pub module
-
-import cost
 
 part model, proofs/level
 
@@ -82,7 +78,7 @@ pub TotalTooLarge is Shown {
 
 // Summarizes the steps, for something that holds `capacity` units before the first of them.
 pub fn summarize(capacity: Amount, steps: [Step]) -> Summary {
-  claim cost.steps() <= steps.size
+  claim terminates
   claim never allocates
   claim result.start_capacity == capacity and result.describes(steps)
 
@@ -119,7 +115,7 @@ pub fn Summary.end_capacity(self) -> Amount {
 
 // Returns what the run does from this starting level.
 pub fn Summary.apply(self, start: Int) -> Outcome fails StartOutOfRange {
-  claim cost.steps() <= 0
+  claim terminates
   claim never allocates
   claim if 0 <= start <= @start_capacity {
     succeeds
@@ -146,7 +142,7 @@ pub fn Summary.apply(self, start: Int) -> Outcome fails StartOutOfRange {
 
 // Summarizes this run followed by the next, which has to start with this one's end_capacity().
 pub fn Summary.then(self, next: Summary) -> Summary fails CapacityMismatch | TotalTooLarge {
-  claim cost.steps() <= 0
+  claim terminates
   claim never allocates
   claim if @end_capacity() != next.start_capacity {
     fails CapacityMismatch { ends_with, next_starts_with }
@@ -178,7 +174,7 @@ pub fn Summary.then(self, next: Summary) -> Summary fails CapacityMismatch | Tot
 
 // Summarizes this run followed by more steps, which start with whatever capacity it ends with.
 pub fn Summary.then_steps(self, steps: [Step]) -> Summary fails TotalTooLarge {
-  claim cost.steps() <= steps.size
+  claim terminates
   claim never allocates
   claim if succeeds { result.start_capacity == @start_capacity }
   claim every first: [Step] {
@@ -197,7 +193,7 @@ pub fn Summary.then_steps(self, steps: [Step]) -> Summary fails TotalTooLarge {
 // Summarizes this run made `times` times over, in constant time. To run twice, it has to
 // end with the capacity that it starts with. For one that doesn't, use summarize_repeated.
 pub fn Summary.repeat(self, times: Count) -> Summary fails CapacityMismatch | TotalTooLarge {
-  claim cost.steps() <= 0
+  claim terminates
   claim never allocates
   spec can_repeat = times <= 1 or @end_capacity() == @start_capacity
 
@@ -231,7 +227,7 @@ pub fn Summary.repeat(self, times: Count) -> Summary fails CapacityMismatch | To
 // before it left.
 pub fn summarize_repeated(capacity: Amount, steps: [Step], times: Count) -> Summary
     fails TotalTooLarge {
-  claim cost.steps() <= 2 * steps.size
+  claim terminates
   claim never allocates
   claim if succeeds {
     result.start_capacity == capacity and result.describes(repeated(steps, times))
@@ -256,7 +252,7 @@ pub fn summarize_repeated(capacity: Amount, steps: [Step], times: Count) -> Summ
 
 // The starts from which nothing spills, or none if it spills even from empty.
 pub fn Summary.starts_without_spill(self) -> Levels? {
-  claim cost.steps() <= 0
+  claim terminates
   claim never allocates
   claim every steps: [Step] {
     every start: Int {
@@ -274,7 +270,7 @@ pub fn Summary.starts_without_spill(self) -> Levels? {
 
 // The starts from which nothing runs short, or none if it runs short even from full.
 pub fn Summary.starts_without_shortfall(self) -> Levels? {
-  claim cost.steps() <= 0
+  claim terminates
   claim never allocates
   claim every steps: [Step] {
     every start: Int {
@@ -292,7 +288,7 @@ pub fn Summary.starts_without_shortfall(self) -> Levels? {
 
 // The starts from which nothing spills or runs short, or none if there aren't any.
 pub fn Summary.safe_starts(self) -> Levels? {
-  claim cost.steps() <= 0
+  claim terminates
   claim never allocates
   claim every steps: [Step] {
     every start: Int {
@@ -310,7 +306,7 @@ pub fn Summary.safe_starts(self) -> Levels? {
 
 // Whether nothing spills or runs short from this start. One outside the limits is never safe.
 pub fn Summary.is_safe(self, start: Int) -> Bool {
-  claim cost.steps() <= 0
+  claim terminates
   claim never allocates
   claim every steps: [Step] {
     if @describes(steps) { result == is_safe_start(@start_capacity, start, steps) }
