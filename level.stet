@@ -372,7 +372,7 @@ fn Summary.cycle_from(self, start: Amount, count: Count) -> Outcome fails TotalT
 }
 
 fn Summary.join(self, next: Summary) -> Summary fails TotalTooLarge {
-  proved require @end_capacity() == next.start_capacity
+  proved require @leads_into(next)
 
   claim if succeeds {
     result.start_capacity == @start_capacity and result.end_capacity() == next.end_capacity()

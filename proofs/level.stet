@@ -104,11 +104,17 @@ proof fn runs_join(capacity: Int, start: Int, first: [Step], second: [Step]) {
   if second.size > 0 { runs_join(capacity, start, first, second[..second.size - 1]) }
 }
 
+// A `proved require` uses this, and not end_capacity(). One that calls running code keeps an
+// importer from proving `must not panic`.
+spec fn Summary.leads_into(self, next: Summary) -> Bool {
+  @from_empty.capacity == next.start_capacity
+}
+
 spec fn Ledger.through(self, next: Summary) -> Ledger { @followed_by(next.ledger_from(@level)) }
 
 proof fn summaries_join(summary: Summary, next: Summary, first: [Step], second: [Step]) {
   require summary.describes(first), next.describes(second)
-  require summary.end_capacity() == next.start_capacity
+  require summary.leads_into(next)
 
   spec capacity = summary.start_capacity
 
@@ -147,7 +153,7 @@ proof fn overflow_spreads(capacity: Int, first: [Step], second: [Step]) {
 
 // Whether the run can follow itself, and can end at this level.
 spec fn Summary.can_cycle_from(self, start: Int) -> Bool {
-  @end_capacity() == @start_capacity and @from_empty.level <= start <= @from_full.level
+  @leads_into(self) and @from_empty.level <= start <= @from_full.level
 }
 
 // The closed form of `count` passes.
@@ -200,7 +206,7 @@ spec fn Ledger.through_passes(self, pass: Summary, count: Int) -> Ledger {
 }
 
 spec fn Summary.leads_into_cycle(self, pass: Summary) -> Bool {
-  @end_capacity() == pass.start_capacity
+  @leads_into(pass)
     and pass.can_cycle_from(@from_empty.level)
     and pass.can_cycle_from(@from_full.level)
 }
@@ -224,7 +230,7 @@ proof fn passes_join(summary: Summary, pass: Summary, count: Int, first: [Step],
 }
 
 proof fn passes_repeat(pass: Summary, times: Int) {
-  require pass.end_capacity() == pass.start_capacity, times >= 1
+  require pass.leads_into(pass), times >= 1
 
   spec capacity = pass.start_capacity
   spec empty = pass.from_empty.ledger().through_passes(pass, times - 1)
