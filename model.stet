@@ -91,6 +91,13 @@ pub proof fn limits_have_the_largest_totals(capacity: Int, start: Int, steps: [S
   extremes_settle_every_start(capacity, start, steps)
 }
 
+// Nor does it excuse refusing a run that a Summary could hold.
+pub proof fn summarized_runs_never_overflow(summary: Summary, steps: [Step]) {
+  require summary.describes(steps)
+
+  claim not overflows(summary.start_capacity, steps)
+}
+
 // The steps, written out that many times.
 pub spec fn repeated(steps: [Step], times: Int) -> [Step] {
   if times <= 0 { [] } else { repeated(steps, times - 1) + steps }
