@@ -146,6 +146,20 @@ test "the largest total is exact, and one unit more is refused" {
   expect "{TotalTooLarge {}}" == "a total would be more than 2^127 - 1 units"
 }
 
+// This calls the helper, since a repeat would first be refused for what's offered.
+test "what further passes remove is exact up to the largest total, and then refused" {
+  // A pass withdraws 2^65 units and puts back all but one, so these passes ask for 2^127.
+  swing = 1 << 61
+  count = 1 << 62
+  swings = summarize(largest, [:withdraw(swing), :add(swing)]).repeat(15)
+  pass = swings.then_steps([:withdraw(swing), :add(swing - 1)])
+
+  enough = pass.from_empty.level + count
+  one_short = pass.cycle_from(enough - 1, count)
+  expect one_short.removed == i128.max_value() and one_short.shortfall == 1
+  expect pass.cycle_from(enough, count) fails TotalTooLarge {}
+}
+
 test "repeats add up" (capacity: Amount, steps: List<Step>, a: u32, b: u32) {
   pass = summarize(capacity, steps).then_steps([:set_capacity(capacity)])
   expect pass.repeat(a).then(pass.repeat(b)) == pass.repeat(Int(a) + b)
