@@ -64,6 +64,8 @@ from every start. In bench/main.stet, summarizing took about 17 ns a step, `appl
 - `StartOutOfRange`: `apply` was given a start below 0 or above the starting capacity.
 - `CapacityMismatch`: `then` or `repeat` would start a run with a capacity that it wasn't summarized
   for. `then_steps` and `summarize_repeated` take the steps themselves, so they never fail this way.
+  To repeat a run that changes the capacity and is too long to list, build it as `first`, and again
+  as `later` for `first.end_capacity()`. Then write `first.then(later.repeat(times - 1))`.
 - `TotalTooLarge`: from some start, a total would pass 2^127 - 1. Totals are `i128`s.
 
 Amounts, capacities and counts can be any Int from 0 up. A negative one panics at your call, so read

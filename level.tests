@@ -128,6 +128,25 @@ test "a run that ends with another capacity is repeated from its steps" {
     == Outcome { capacity: 6, level: 5, offered: 12, removed: 3, spilled: 4 }
 }
 
+test "a summary that ends with another capacity doesn't settle what a second pass does" {
+  to_full: List<Step> = [:top_up, :set_capacity(6)]
+  to_ten: List<Step> = [:reset(10), :set_capacity(6)]
+  expect summarize(10, to_full) == summarize(10, to_ten)
+  expect summarize_repeated(10, to_full, 2).apply(0).spilled == 4
+  expect summarize_repeated(10, to_ten, 2).apply(0).spilled == 8
+}
+
+test "a second summary, for the capacity that a run ends with, can repeat it" (
+  capacity: Amount,
+  steps: List<Step>,
+  more_passes: u32,
+) {
+  first = summarize(capacity, steps)
+  later = summarize(first.end_capacity(), steps)
+  expect first.then(later.repeat(more_passes))
+    == summarize_repeated(capacity, steps, Int(more_passes) + 1)
+}
+
 test "the largest total is exact, and one unit more is refused" {
   (huge, four, one) = each(
     (Step.add(largest), Step.add(4), Step.add(1)),
