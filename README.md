@@ -66,14 +66,16 @@ from every start. In bench/main.stet, summarizing took about 17 ns a step, `appl
   for. `then_steps` and `summarize_repeated` take the steps themselves, so they never fail this way.
   To repeat a run that changes the capacity and is too long to list, build it as `first`, and again
   as `later` for `first.end_capacity()`. Then write `first.then(later.repeat(times - 1))`.
-- `TotalTooLarge`: from some start, a total would pass 2^127 - 1. Totals are `i128`s.
+- `TotalTooLarge`: from some start, a total would pass 2^127 - 1. Totals are `i128`s. Each summary
+  is judged by all of its own starts, even those that an earlier run would never leave it at.
 
 Amounts, capacities and counts can be any Int from 0 up. A negative one panics at your call, so read
 outside input with `Amount.of(n)` or `Count.of(n)`, which return none for it.
 
 ## What's proved
-These hold for all steps, starts and counts. model.stet says what applying steps one by one means,
-and it's proved to agree with a tank that moves one unit at a time (proofs/tank.stet).
+These hold for all steps, starts and counts, apart from the failures above. model.stet says what
+applying steps one by one means, and it's proved to agree with a tank that moves one unit at a time
+(proofs/tank.stet).
 - A summary gives exactly the result of applying its steps one by one, however they were grouped.
 - Repeating a run gives exactly the result of writing it out that many times.
 - The start plus everything offered, less everything actually removed or spilled, equals the end.
@@ -83,9 +85,12 @@ and it's proved to agree with a tank that moves one unit at a time (proofs/tank.
 - Two summaries are `==` exactly as described above, and `end_capacity()` is the capacity that the
   run ends with from every start.
 - Each failure happens exactly in the case that's listed above, with the start and the capacities at
-  fault in its fields. Nothing inside the package panics.
-- Every call that makes, applies or works backward from a summary comes to an end. The compiler also
-  checks that none of them allocates memory.
+  fault in its fields.
+- Nothing inside the package panics, and every call comes to an end. test/importer.sh proves both
+  again in a program that adds the package, and says `must not panic` and `must terminate`.
+
+The compiler also checks that making, applying or working backward from a summary allocates no
+memory. It does that for this folder's build, and not for your program or for JavaScript.
 
 The proofs can't show that the model and the tank both mean what the table of steps says, and they
 don't say how long a call takes.
