@@ -226,7 +226,7 @@ proof fn passes_join(summary: Summary, pass: Summary, count: Int, first: [Step],
   runs_join(capacity, 0, first, repeated(steps, count))
   cycles_match_steps(pass, summary.from_empty.level, count, steps)
   runs_join(capacity, capacity, first, repeated(steps, count))
-  cycles_match_steps(pass, summary.from_full.level, count, steps)
+  cycles_match_steps(pass, summary.from_full.level, count, steps)  // As from empty.
 }
 
 proof fn passes_repeat(pass: Summary, times: Int) {
