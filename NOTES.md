@@ -1,24 +1,7 @@
 # Notes
 
 ## Open questions about the spec
-The first three were settled in favor of a summary that is both exact and of a fixed size.
-
-- **Does a change of limit include the lower limit?** Here empty is always 0, and only the capacity
-  changes. A floor that rose past the level would have to bring units in. Which starts get those,
-  and which run short instead, can alternate without end, so no fixed size could hold both totals.
-  The alternative is a moving floor with one total for the two.
-- **Does a top-up go all the way to full?** Here it does, and a reset goes to any exact level, up or
-  down. "Raise it to at least 40" isn't a step, since it alternates with shortfalls in the same way.
-  The alternative is to count what it brings in as a shortfall, as `:withdraw(40), :add(40)` does.
-- **Does "any start" include any starting capacity?** Here a summary is for one starting capacity,
-  and for every level within it. One that suited every capacity would have to remember each swing of
-  a run such as +90, -70, +60, -20. So `repeat` refuses a second pass of a run that ends with
-  another capacity, and a piece of a run can't be summarized until its starting capacity is known.
-  The alternative is a summary that grows with its run.
-- **Should a program be able to save a summary, or send it to another?** Here it can't. Steps and
-  outcomes can be written as JSON, but a summary can only be made from steps, so a program that
-  takes in a stream has to replay it after a restart. The alternative is a saved form that's checked
-  as it's read, which would tie later versions to its layout.
+None.
 
 ## Rules that must always hold
 1. A summary gives exactly the result of applying its steps one by one, however they were grouped.
@@ -27,10 +10,29 @@ The first three were settled in favor of a summary that is both exact and of a f
 4. The level is never below empty or above the capacity, and no total is negative.
 5. A start is called safe only if nothing spills or runs short, and no such start is left out.
 6. A total that is too large to hold is refused, and never wrapped or rounded.
+7. Margins and the first breach are exactly what applying the steps one by one shows, however the
+   run was grouped or repeated.
+8. A start is said to hold exactly when it does. With no reserve or headroom, those are the safe
+   starts.
+9. For every count from 1 up, that many passes hold exactly when the endurance is at least that
+   count, or forever.
+10. Two summaries are equal exactly when they start with the same capacity, and have the same
+    outcome and margins from every start.
+11. A summary is fixed in size, and joining and repeating take constant time. Margins, the starts
+    that hold, endurance and the first breach take no time for each pass, and are never refused for
+    large totals.
 
 ## Other rules
+- Empty is always 0. A change of limit only moves the capacity.
+- A top-up goes all the way to full. No step raises the level to "at least" some amount.
+- A summary is for one starting capacity, and for every level within it.
+- A summary has no saved form for now. It can only be made from steps.
 - Reaching exactly empty or exactly full is safe.
 - What a top-up or a reset offers isn't a shortfall, and what a reset removes isn't a spill.
 - `is_safe` returns false for a start outside the limits, and doesn't fail.
 - Repeating a run 0 times gives the empty run, and once gives the run itself, even if it changes the
   capacity.
+- The endurance of a run that ends with another capacity is refused even if its first pass doesn't
+  hold.
+- A negative reserve or headroom panics before the call begins, so it does that even if the start
+  would have been refused.
