@@ -1,7 +1,11 @@
 # Notes
 
 ## Open questions about the spec
-None.
+- **Does "existing importers need no edits" cover a pattern that lists all of a summary's fields?**
+  `Summary { start_capacity, from_empty, from_full } = summary` now needs a `..` at its end, and the
+  compiler says so. Runs with the same two outcomes can have different margins, so some record had
+  to gain fields, and private ones have the same effect. The alternative is to add them to
+  `Outcome`, which would change what `apply` returns.
 
 ## Rules that must always hold
 1. A summary gives exactly the result of applying its steps one by one, however they were grouped.

@@ -2,7 +2,7 @@
 //
 // The level stops at empty and at full, so the changes can't simply be summed. But what a run does
 // from empty and what it does from full settle what it does from every start in between, so a
-// Summary keeps just those two outcomes.
+// Summary keeps just those two outcomes, and how near each comes to the opposite limit.
 
 pub module
 
@@ -35,11 +35,19 @@ pub data Outcome {
   shortfall: Total = 0,  // What withdrawals asked for and didn't get.
 }
 
+// How near a run comes to each limit, at its start or after any of its steps.
+pub data Margins {
+  lowest_level: Amount,
+  least_room: Amount,  // Room is the capacity then in force, less the level.
+}
+
 // A run of steps, for every starting level from 0 to start_capacity.
 pub type Summary {
   pub readonly start_capacity: Amount,
   pub readonly from_empty: Outcome,
   pub readonly from_full: Outcome,
+  pub readonly least_room_from_empty: Amount,
+  pub readonly lowest_level_from_full: Amount,
 }
   claim are_extremes(@start_capacity, @from_empty.ledger(), @from_full.ledger())
 
@@ -84,6 +92,7 @@ pub fn summarize(capacity: Amount, steps: [Step]) -> Summary {
 
   var from_empty = Outcome { capacity, level: 0 }
   var from_full = Outcome { capacity, level: capacity }
+  var least_room_from_empty = capacity, lowest_level_from_full = capacity
   for at, step in steps {
     // Both outcomes are those of the steps so far.
     invariant from_empty.ledger() == one_by_one(capacity, 0, steps[..at])
@@ -95,10 +104,18 @@ pub fn summarize(capacity: Amount, steps: [Step]) -> Summary {
 
     from_empty.advance(step)
     from_full.advance(step)
+    least_room_from_empty = min(least_room_from_empty, from_empty.room())
+    lowest_level_from_full = min(lowest_level_from_full, from_full.level)
   }
 
   proof extremes_settle_every_start(capacity, 0, steps)
-  Summary { start_capacity: capacity, from_empty, from_full }
+  Summary {
+    start_capacity: capacity,
+    from_empty,
+    from_full,
+    least_room_from_empty,
+    lowest_level_from_full,
+  }
 }
 
 pub fn Summary.end_capacity(self) -> Amount {
@@ -133,11 +150,17 @@ pub fn Summary.apply(self, start: Int) -> Outcome fails StartOutOfRange {
     summary_matches_steps(self, start, steps)
   }
 
-  if not (0 <= start <= @start_capacity) {
-    fail StartOutOfRange { start, capacity: @start_capacity }
-  }
-
+  check_start(start, @start_capacity)
   @outcome_from(start)
+}
+
+// Returns how near the run comes to each limit from this starting level.
+pub fn Summary.margins(self, start: Int) -> Margins fails StartOutOfRange {
+  claim terminates
+  claim never allocates
+
+  check_start(start, @start_capacity)
+  @margins_from(start)
 }
 
 // Summarizes this run followed by the next, which has to start with this one's end_capacity().
@@ -315,6 +338,10 @@ pub fn Summary.is_safe(self, start: Int) -> Bool {
   @safe_starts() is some(starts) and starts.has(start)
 }
 
+fn check_start(start: Int, capacity: Amount) fails StartOutOfRange {
+  if not (0 <= start <= capacity) { fail StartOutOfRange { start, capacity } }
+}
+
 fn Summary.check_leads_into(self, next: Summary) fails CapacityMismatch {
   if @end_capacity() != next.start_capacity {
     fail CapacityMismatch { ends_with: @end_capacity(), next_starts_with: next.start_capacity }
@@ -335,10 +362,15 @@ fn Summary.then_passes(self, pass: Summary, count: Count) -> Summary fails Total
     result.from_empty.ledger() == empty and result.from_full.ledger() == full
   }
 
+  if count == 0 { return self }
+  after_empty = pass.cycle_margins(@from_empty.level, count)
+  after_full = pass.cycle_margins(@from_full.level, count)
   Summary {
     start_capacity: @start_capacity,
     from_empty: @from_empty.followed_by(pass.cycle_from(@from_empty.level, count)),
     from_full: @from_full.followed_by(pass.cycle_from(@from_full.level, count)),
+    least_room_from_empty: min(@least_room_from_empty, after_empty.least_room),
+    lowest_level_from_full: min(@lowest_level_from_full, after_full.lowest_level),
   }
 }
 
@@ -354,14 +386,9 @@ fn Summary.cycle_from(self, start: Amount, count: Count) -> Outcome fails TotalT
 
   proof cycles_account(self, start, count)
 
-  lowest = @from_empty.level
-  highest = @from_full.level
-
-  // A pass from here loses none of its drift to the limits.
-  steady_start = if lowest == highest { lowest } else { @avoidable_shortfall() }
-  steady = @outcome_from(steady_start)
-  aim = start + i128(steady.level - steady_start) * count
-  level = Int(aim.clamp(lowest, highest))
+  steady = @outcome_from(@steady_start())
+  aim = start + i128(@drift()) * count
+  level = @nearest_end(aim)
   offered = multiply_total(steady.offered, count)
   spilled = add_totals(multiply_total(steady.spilled, count), max(aim - level, 0))
   shortfall = add_totals(multiply_total(steady.shortfall, count), max(level - aim, 0))
@@ -369,6 +396,32 @@ fn Summary.cycle_from(self, start: Amount, count: Count) -> Outcome fails TotalT
   // steady.removed * count could overflow even when what's actually removed fits.
   removed = (offered - spilled).checked_add(start - level) else fail TotalTooLarge {}
   Outcome { capacity: @start_capacity, level, offered, removed, spilled, shortfall }
+}
+
+// The margins of those passes. The level only drifts one way, so it's the first pass or the last
+// that comes nearest to each limit.
+fn Summary.cycle_margins(self, start: Amount, count: Count) -> Margins {
+  proved require @can_cycle_from(start), count >= 1
+
+  first = @margins_from(start)
+  last = @margins_from(@nearest_end(start + i128(@drift()) * (count - 1)))
+  Margins {
+    lowest_level: min(first.lowest_level, last.lowest_level),
+    least_room: min(first.least_room, last.least_room),
+  }
+}
+
+// A start from which a pass loses none of its drift to the limits.
+fn Summary.steady_start(self) -> Amount {
+  if @from_empty.level == @from_full.level { @from_empty.level } else { @avoidable_shortfall() }
+}
+
+// How far each further pass moves the level. It's 0 if every start ends at the same one.
+fn Summary.drift(self) -> Int { @from_empty.level - @steady_start() }
+
+// Of the levels that the run can end at, the nearest to this one.
+fn Summary.nearest_end(self, aim: i128) -> Amount {
+  Int(aim.clamp(@from_empty.level, @from_full.level))
 }
 
 fn Summary.join(self, next: Summary) -> Summary fails TotalTooLarge {
@@ -392,10 +445,14 @@ fn Summary.join(self, next: Summary) -> Summary fails TotalTooLarge {
     summaries_join(self, next, first, second)
   }
 
+  after_empty = next.margins_from(@from_empty.level)
+  after_full = next.margins_from(@from_full.level)
   Summary {
     start_capacity: @start_capacity,
     from_empty: @from_empty.followed_by(next.outcome_from(@from_empty.level)),
     from_full: @from_full.followed_by(next.outcome_from(@from_full.level)),
+    least_room_from_empty: min(@least_room_from_empty, after_empty.least_room),
+    lowest_level_from_full: min(@lowest_level_from_full, after_full.lowest_level),
   }
 }
 
@@ -449,6 +506,22 @@ fn Summary.outcome_from(self, start: Amount) -> Outcome {
     shortfall: @from_empty.shortfall - covering,
   }
 }
+
+// Each unit of the start that isn't needed to cover a shortfall raises the lowest level by one, up
+// to what it is from full. Room that isn't needed to avoid a spill does the same for the least
+// room.
+fn Summary.margins_from(self, start: Amount) -> Margins {
+  proved require start <= @start_capacity
+
+  spare_units = start - @avoidable_shortfall()
+  spare_room = @start_capacity - start - @avoidable_spill()
+  Margins {
+    lowest_level: spare_units.clamp(0, @lowest_level_from_full),
+    least_room: spare_room.clamp(0, @least_room_from_empty),
+  }
+}
+
+fn Outcome.room(self) -> Int { @capacity - @level }
 
 fn Outcome.advance(edit self, step: Step) {
   proved require @level <= @capacity

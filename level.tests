@@ -212,6 +212,48 @@ test "a start outside the limits isn't safe" {
   expect not summarize(10, []).is_safe(each(-1, 11, largest, Int.min_value()))
 }
 
+const day_steps: List<Step> = [:withdraw(30), :add(50), :withdraw(25)]
+
+test "the margins of a day" {
+  expect summarize(100, day_steps).margins(60) == Margins { lowest_level: 30, least_room: 20 }
+}
+
+test "a week has the same margins whether it's written out, repeated or joined" {
+  day = summarize(100, day_steps)
+  week = each(
+    summarize(100, List.filled(7, day_steps).join([])),
+    summarize_repeated(100, day_steps, 7),
+    day.repeat(7),
+    day.repeat(3).then(day.repeat(4)),
+  )
+
+  expect week.margins(70) == Margins { lowest_level: 10, least_room: 10 }
+  expect week.margins(40) == Margins { lowest_level: 0, least_room: 40 }
+  expect week.margins(101) fails StartOutOfRange { start: 101, capacity: 100 }
+  expect week.margins(-1) fails StartOutOfRange { start: -1, capacity: 100 }
+}
+
+test "the margins count the start, and the level after every kind of step" {
+  expect summarize(10, []).margins(3) == Margins { lowest_level: 3, least_room: 7 }
+  expect summarize(10, [:top_up, :reset(1), :add(4)]).margins(3)
+    == Margins { lowest_level: 1, least_room: 0 }
+  expect summarize(10, [:add(8), :withdraw(11), :add(4)]).margins(3)
+    == Margins { lowest_level: 0, least_room: 0 }
+}
+
+test "room is measured from the capacity then in force" {
+  expect summarize(100, [:add(20), :set_capacity(50), :withdraw(10)]).margins(25)
+    == Margins { lowest_level: 25, least_room: 5 }
+}
+
+test "runs with the same outcomes and different margins aren't equal" {
+  deep = summarize(100, [:reset(50), :withdraw(20), :add(20)])
+  shallow = summarize(100, [:reset(50), :withdraw(10), :add(10), :withdraw(10), :add(10)])
+  for start in 0..=100 { expect deep.apply(start) == shallow.apply(start) }
+  expect deep.margins(60).lowest_level == 30 and shallow.margins(60).lowest_level == 40
+  expect deep != shallow
+}
+
 test "the example in the README" {
   week = summarize(100, [:withdraw(30), :add(50), :withdraw(25)]).repeat(7)
   outcome = week.apply(40)

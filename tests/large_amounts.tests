@@ -1,7 +1,7 @@
 // Compares the package with a tank that moves whole amounts, and so can take amounts and counts of
 // any size. It follows one start at a time, and its totals have no limit.
 import big { Integer }
-import level { Amount, Count, Levels, Outcome, Step, Summary, TotalTooLarge }
+import level { Amount, Count, Levels, Margins, Outcome, Step, Summary, TotalTooLarge }
 import level { summarize, summarize_repeated }
 import ./unit_by_unit { Depth, ShortRun, as_steps, unit_by_unit }
 
@@ -63,14 +63,19 @@ fn are_alike(capacity: Amount, start: Amount, steps: [Step], count: Count) -> Bo
     and totals(one_pass(capacity, Int(last_start), steps)) == totals(first)
 }
 
+// Some number of passes, from 1 to `most`, that are all alike.
+fn count_alike(capacity: Amount, start: Amount, steps: [Step], most: Count) -> Count {
+  var count = most
+  while count > 1 and not are_alike(capacity, start, steps, count) { count /= 2 }
+  count
+}
+
 // Makes the steps `times` times, and returns none if a total ends up too large for an Outcome.
 fn many_passes(start_capacity: Amount, start: Amount, steps: [Step], times: Count) -> Outcome? {
   var capacity = start_capacity, level = start, left = times
   var sums = List.filled(4, Integer.from_int(0))
   while left > 0 {
-    var count = left
-    while count > 1 and not are_alike(capacity, level, steps, count) { count /= 2 }
-
+    count = count_alike(capacity, level, steps, left)
     pass = one_pass(capacity, level, steps)
     for at, total in totals(pass) {
       sums[at] = sums[at].add(Integer.from_i128(total).mul_int(count))
@@ -89,6 +94,34 @@ fn many_passes(start_capacity: Amount, start: Amount, steps: [Step], times: Coun
     spilled: try sums[2].to_i128(),
     shortfall: try sums[3].to_i128(),
   }
+}
+
+// Narrows the margins to take in the tank after each step of a pass.
+fn watch_pass(edit margins: Margins, capacity: Amount, start: Amount, steps: [Step]) {
+  var tank = Outcome { capacity, level: start }
+  for step in steps {
+    tank = one_pass(tank.capacity, tank.level, [step])
+    margins.lowest_level = min(margins.lowest_level, tank.level)
+    margins.least_room = min(margins.least_room, tank.capacity - tank.level)
+  }
+}
+
+// A higher start is never lower later on, so of passes that are alike, this watches just the first
+// and the last.
+fn many_margins(start_capacity: Amount, start: Amount, steps: [Step], times: Count) -> Margins {
+  var capacity = start_capacity, level = start, left = times
+  var margins = Margins { lowest_level: start, least_room: capacity - start }
+  while left > 0 {
+    count = count_alike(capacity, level, steps, left)
+    pass = one_pass(capacity, level, steps)
+    watch_pass(edit margins, capacity, level, steps)
+    watch_pass(edit margins, capacity, level + (pass.level - level) * (count - 1), steps)
+    level += (pass.level - level) * count
+    capacity = pass.capacity
+    left -= count
+  }
+
+  margins
 }
 
 test "this tank agrees with the one that moves a unit at a time" (
@@ -141,6 +174,7 @@ fn expect_matches_tank(made: Summary?, capacity: Amount, steps: [Step], times: C
     tank = many_passes(capacity, start, steps, times) else panic("a total should be refused")
     is_safe = tank.spilled == 0 and tank.shortfall == 0
     expect summary.apply(start) == tank
+    expect summary.margins(start) == many_margins(capacity, start, steps, times)
     expect summary.end_capacity() == tank.capacity
     expect is_among(summary.starts_without_spill(), start) == (tank.spilled == 0)
     expect is_among(summary.starts_without_shortfall(), start) == (tank.shortfall == 0)

@@ -1,5 +1,5 @@
 // Compares the package with a tank that moves one unit at a time, and so shares no formula with it.
-import level { Amount, Levels, Outcome, Step, Summary, summarize, summarize_repeated }
+import level { Amount, Levels, Margins, Outcome, Step, Summary, summarize, summarize_repeated }
 
 fn pour_one(edit tank: Outcome) {
   tank.offered += 1
@@ -186,15 +186,74 @@ test "every repeated pair of steps has the tank's safe starts" {
   }
 }
 
-fn from_every_start(capacity: Amount, steps: [Step]) -> List<Outcome> {
-  List.filled_by(capacity + 1, start => unit_by_unit(capacity, start, steps))
+// Looks at the tank at the start, and after each step.
+fn watched_margins(capacity: Amount, start: Amount, steps: [Step]) -> Margins {
+  var tank = Outcome { capacity, level: start }
+  var margins = Margins { lowest_level: start, least_room: capacity - start }
+  for step in steps {
+    tank = unit_by_unit(tank.capacity, tank.level, [step])
+    margins.lowest_level = min(margins.lowest_level, tank.level)
+    margins.least_room = min(margins.least_room, tank.capacity - tank.level)
+  }
+
+  margins
+}
+
+fn expect_same_margins(summary: Summary, capacity: Amount, steps: [Step]) {
+  for start in 0..=capacity {
+    expect summary.margins(start) == watched_margins(capacity, start, steps)
+  }
+}
+
+test "plain and joined summaries have the tank's margins" (
+  capacity: Depth,
+  a: ShortRun,
+  b: ShortRun,
+) {
+  whole = as_steps(a + b)
+  expect_same_margins(summarize(capacity, whole), capacity, whole)
+  expect_same_margins(summarize(capacity, as_steps(a)).then_steps(as_steps(b)), capacity, whole)
+}
+
+test "every joined run of four steps in a tiny tank has the tank's margins" {
+  halves = pairs_of_steps()
+  for first in halves {
+    for second in halves {
+      expect_same_margins(summarize(4, first).then_steps(second), 4, first + second)
+    }
+  }
+}
+
+fn expect_same_margins_when_repeated(capacity: Amount, steps: [Step]) {
+  once = summarize(capacity, steps)
+  var written_out = List<Step>()
+  for times in 0..=9 {
+    summary = summarize_repeated(capacity, steps, times)
+    expect_same_margins(summary, capacity, written_out)
+    if once.end_capacity() == capacity { expect once.repeat(times) == summary }
+    written_out.extend(steps)
+  }
+}
+
+test "a repeated summary has the tank's margins" (capacity: Depth, small: ShortRun) {
+  expect_same_margins_when_repeated(capacity, as_steps(small))
+}
+
+test "every repeated pair of steps has the tank's margins" {
+  for capacity in 0..=7 {
+    for steps in pairs_of_steps() { expect_same_margins_when_repeated(capacity, steps) }
+  }
+}
+
+fn from_every_start(capacity: Amount, steps: [Step]) -> List<(Outcome, Margins)> {
+  List.filled_by(capacity + 1, start => {
+    (unit_by_unit(capacity, start, steps), watched_margins(capacity, start, steps))
+  })
 }
 
 test "summaries are equal just when the tank can't tell their runs apart" {
   runs = pairs_of_steps().map(steps => (summarize(4, steps), from_every_start(4, steps)))
-  for (summary, outcomes) in runs {
-    for (other, other_outcomes) in runs {
-      expect (summary == other) == (outcomes == other_outcomes)
-    }
+  for (summary, seen) in runs {
+    for (other, other_seen) in runs { expect (summary == other) == (seen == other_seen) }
   }
 }
