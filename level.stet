@@ -6,7 +6,7 @@
 
 pub module
 
-part model, proofs/level
+part holding, model, proofs/level
 
 must not panic
 

@@ -254,6 +254,21 @@ test "runs with the same outcomes and different margins aren't equal" {
   expect deep != shallow
 }
 
+test "a reserve and a headroom narrow the starts that hold" {
+  week = summarize(100, day_steps).repeat(7)
+  expect week.starts_that_hold(reserve: 0, headroom: 0) == Levels { lowest: 60, highest: 80 }
+  expect week.starts_that_hold(reserve: 10, headroom: 5) == Levels { lowest: 70, highest: 75 }
+  expect week.starts_that_hold(reserve: 15, headroom: 5) == Levels { lowest: 75, highest: 75 }
+  expect week.starts_that_hold(reserve: 16, headroom: 5) is none
+}
+
+test "a reserve and a headroom that are too large for the capacity leave no start" {
+  idle = summarize(largest, [])
+  expect idle.starts_that_hold(1, largest - 1) == Levels { lowest: 1, highest: 1 }
+  expect idle.starts_that_hold(each(2, largest), each(largest - 1, largest)) is none
+  expect summarize(100, day_steps).starts_that_hold(largest, each(0, largest)) is none
+}
+
 test "the example in the README" {
   week = summarize(100, [:withdraw(30), :add(50), :withdraw(25)]).repeat(7)
   outcome = week.apply(40)

@@ -32,7 +32,14 @@ import local/level { Amount, Count, Step, summarize, summarize_repeated }
 must not panic
 must terminate
 
-pub fn call_everything(capacity: Amount, steps: [Step], times: Count, start: Int) {
+pub fn call_everything(
+  capacity: Amount,
+  steps: [Step],
+  times: Count,
+  start: Int,
+  reserve: Amount,
+  headroom: Amount,
+) {
   first = summarize(capacity, steps).repeat(times).then_steps(steps)
   whole = first.then(summarize_repeated(first.end_capacity(), steps, times))
   Console.print("{whole.apply(start)} {whole.is_safe(start)} {whole == first}")
@@ -41,14 +48,16 @@ pub fn call_everything(capacity: Amount, steps: [Step], times: Count, start: Int
   if whole.safe_starts() is some(starts) { Console.print("{starts.has(start)}") }
   if whole.starts_without_spill() is some(starts) { Console.print("{starts}") }
   if whole.starts_without_shortfall() is some(starts) { Console.print("{starts}") }
+  if whole.starts_that_hold(reserve, headroom) is some(starts) { Console.print("{starts}") }
 }
 
 fn main() {
-  call_everything(10, [:add(3)], 2, 0) catch failure { Console.print("{failure}") }
+  call_everything(10, [:add(3)], 2, 0, 1, 1) catch failure { Console.print("{failure}") }
 }
 END
 
-for name in $(sed -En 's/^pub fn ([A-Za-z]+\.)?([a-z0-9_]+).*/\2/p' "$package/level.stet"); do
+public_name='s/^pub fn ([A-Za-z]+\.)?([a-z0-9_]+).*/\2/p'
+for name in $(sed -En "$public_name" "$package/level.stet" "$package/holding.stet"); do
   grep -q "[^a-z_]$name(" src/main.stet || { echo "call_everything has to call $name"; exit 1; }
 done
 

@@ -13,17 +13,21 @@ type Entry =
   | set_capacity
   | count_of_passes
   | count_of_repeats
+  | reserve_of_starts
+  | headroom_of_starts
 
 fn pass_as(entry: Entry, n: Int) {
-  _ = match entry {
-    :capacity => summarize(n, [])
-    :capacity_to_repeat => summarize_repeated(n, [], 0)
-    :add => summarize(10, [:add(n)])
-    :withdraw => summarize(10, [:withdraw(n)])
-    :reset => summarize(10, [:reset(n)])
-    :set_capacity => summarize(10, [:set_capacity(n)])
-    :count_of_passes => summarize_repeated(10, [], n)
-    :count_of_repeats => summarize(10, []).repeat(n)
+  match entry {
+    :capacity => _ = summarize(n, [])
+    :capacity_to_repeat => _ = summarize_repeated(n, [], 0)
+    :add => _ = summarize(10, [:add(n)])
+    :withdraw => _ = summarize(10, [:withdraw(n)])
+    :reset => _ = summarize(10, [:reset(n)])
+    :set_capacity => _ = summarize(10, [:set_capacity(n)])
+    :count_of_passes => _ = summarize_repeated(10, [], n)
+    :count_of_repeats => _ = summarize(10, []).repeat(n)
+    :reserve_of_starts => _ = summarize(10, []).starts_that_hold(n, 0)
+    :headroom_of_starts => _ = summarize(10, []).starts_that_hold(0, n)
   }
 }
 

@@ -64,7 +64,7 @@ test "a summary matches the tank from every start" (capacity: Depth, small: List
 }
 
 // Every run of two steps, with amounts from nothing to more than a tank of 4 holds.
-fn pairs_of_steps() -> List<List<Step>> {
+pub fn pairs_of_steps() -> List<List<Step>> {
   var choices: List<Step> = [:top_up]
   for n in [0, 1, 2, 5] {
     choices.extend([:add(n), :withdraw(n), :reset(n), :set_capacity(n)])
@@ -116,7 +116,7 @@ test "working backward matches trying every start" (capacity: Depth, small: List
   }
 }
 
-fn listed(levels: Levels?) -> List<Int> {
+pub fn listed(levels: Levels?) -> List<Int> {
   var starts = List<Int>()
   if levels is some(range) {
     for start in range.lowest..=range.highest { starts.push(start) }

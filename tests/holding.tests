@@ -1,0 +1,49 @@
+// Compares what's said to hold with a replay of every step, in the tank that moves a unit at a
+// time.
+import level { Amount, Step, summarize }
+import ./unit_by_unit { Depth, ShortRun, as_steps, listed, pairs_of_steps, unit_by_unit }
+
+// A larger reserve or headroom would seldom hold in a tank this small.
+type Slack = Int where 0 <= it <= 4
+
+fn holds(
+  capacity: Amount,
+  steps: [Step],
+  start: Amount,
+  reserve: Amount,
+  headroom: Amount,
+) -> Bool {
+  for done in 0..=steps.size {
+    tank = unit_by_unit(capacity, start, steps[..done])
+    if tank.spilled > 0 or tank.shortfall > 0 { return false }
+    if tank.level < reserve or tank.level + headroom > tank.capacity { return false }
+  }
+
+  true
+}
+
+fn expect_matches_replay(capacity: Amount, steps: [Step], reserve: Amount, headroom: Amount) {
+  var holding = List<Int>()
+  for start in 0..=capacity {
+    if holds(capacity, steps, start, reserve, headroom) { holding.push(start) }
+  }
+
+  expect listed(summarize(capacity, steps).starts_that_hold(reserve, headroom)) == holding
+}
+
+test "what holds matches a replay" (
+  capacity: Depth,
+  small: ShortRun,
+  reserve: Slack,
+  headroom: Slack,
+) {
+  expect_matches_replay(capacity, as_steps(small), reserve, headroom)
+}
+
+test "what holds matches a replay, for every pair of steps" {
+  reserve = each(0, 1, 3)
+  headroom = each(0, 1, 3)
+  for capacity in 0..=7 {
+    for steps in pairs_of_steps() { expect_matches_replay(capacity, steps, reserve, headroom) }
+  }
+}
