@@ -269,6 +269,45 @@ test "a reserve and a headroom that are too large for the capacity leave no star
   expect summarize(100, day_steps).starts_that_hold(largest, each(0, largest)) is none
 }
 
+test "a day that loses 5 holds for some days" {
+  day = summarize(100, day_steps)
+  expect day.endurance(70, reserve: 0, headroom: 0) == :passes(9)
+  expect day.endurance(70, reserve: 10, headroom: 5) == :passes(7)
+  expect day.endurance(78, reserve: 10, headroom: 5) == :passes(0)
+}
+
+test "a run that always ends at one level holds for no pass, for one or forever" {
+  refill = summarize(100, [:withdraw(30), :top_up])
+  expect refill.endurance(40, reserve: 10, headroom: 0) == :forever
+  expect refill.endurance(40, reserve: 10, headroom: 1) == :passes(0)
+  expect summarize(100, [:withdraw(30), :reset(20)]).endurance(50, 0, 0) == :passes(1)
+}
+
+test "endurance refuses a start outside the limits, and then a change of capacity" {
+  shrinking = summarize(100, [:add(20), :set_capacity(50), :withdraw(10)])
+  expect shrinking.endurance(101, 0, 0) fails StartOutOfRange { start: 101, capacity: 100 }
+  expect shrinking.endurance(-1, 0, 0) fails StartOutOfRange { start: -1, capacity: 100 }
+  expect shrinking.endurance(each(25, 100), 0, 0) fails CapacityMismatch {
+    ends_with: 50,
+    next_starts_with: 100,
+  }
+}
+
+const quintillion = 1_000_000_000_000_000_000
+
+test "a long endurance is exact, and isn't forever" {
+  expect summarize(quintillion, [:add(2), :withdraw(5)]).endurance(quintillion - 2, 0, 0)
+    == :passes(333_333_333_333_333_332)
+  expect summarize(largest, [:withdraw(1)]).endurance(largest, 0, 0) == :passes(largest)
+  expect summarize(largest, [:add(1)]).endurance(0, 0, 0) == :passes(largest)
+}
+
+test "a run whose totals are too large to repeat still has an endurance" {
+  busy = summarize(largest, [:add(largest), :withdraw(largest)]).repeat(largest).repeat(2)
+  expect busy.repeat(2) fails TotalTooLarge {}
+  expect busy.endurance(0, 0, 0) == :forever
+}
+
 test "the example in the README" {
   week = summarize(100, [:withdraw(30), :add(50), :withdraw(25)]).repeat(7)
   outcome = week.apply(40)

@@ -43,7 +43,7 @@ pub fn call_everything(
   first = summarize(capacity, steps).repeat(times).then_steps(steps)
   whole = first.then(summarize_repeated(first.end_capacity(), steps, times))
   Console.print("{whole.apply(start)} {whole.is_safe(start)} {whole == first}")
-  Console.print("{whole.margins(start)}")
+  Console.print("{whole.margins(start)} {whole.endurance(start, reserve, headroom)}")
 
   if whole.safe_starts() is some(starts) { Console.print("{starts.has(start)}") }
   if whole.starts_without_spill() is some(starts) { Console.print("{starts}") }

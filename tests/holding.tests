@@ -22,6 +22,30 @@ fn holds(
   true
 }
 
+// Nine passes are enough for a drift of one unit to cross a tank of 7.
+fn expect_passes_match(
+  capacity: Amount,
+  steps: [Step],
+  start: Amount,
+  reserve: Amount,
+  headroom: Amount,
+) {
+  once = summarize(capacity, steps)
+  var written_out = List<Step>()
+  for times in 0..=9 {
+    if times >= 1 and once.end_capacity() == capacity {
+      lasts = match once.endurance(start, reserve, headroom) {
+        :passes(count) => count >= times
+        :forever => true
+      }
+
+      expect lasts == holds(capacity, written_out, start, reserve, headroom)
+    }
+
+    written_out.extend(steps)
+  }
+}
+
 fn expect_matches_replay(capacity: Amount, steps: [Step], reserve: Amount, headroom: Amount) {
   var holding = List<Int>()
   for start in 0..=capacity {
@@ -29,6 +53,9 @@ fn expect_matches_replay(capacity: Amount, steps: [Step], reserve: Amount, headr
   }
 
   expect listed(summarize(capacity, steps).starts_that_hold(reserve, headroom)) == holding
+  for start in 0..=capacity {
+    expect_passes_match(capacity, steps, start, reserve, headroom)
+  }
 }
 
 test "what holds matches a replay" (

@@ -15,6 +15,8 @@ type Entry =
   | count_of_repeats
   | reserve_of_starts
   | headroom_of_starts
+  | reserve_of_endurance
+  | headroom_of_endurance
 
 fn pass_as(entry: Entry, n: Int) {
   match entry {
@@ -28,6 +30,8 @@ fn pass_as(entry: Entry, n: Int) {
     :count_of_repeats => _ = summarize(10, []).repeat(n)
     :reserve_of_starts => _ = summarize(10, []).starts_that_hold(n, 0)
     :headroom_of_starts => _ = summarize(10, []).starts_that_hold(0, n)
+    :reserve_of_endurance => _ = summarize(10, []).endurance(5, n, 0)
+    :headroom_of_endurance => _ = summarize(10, []).endurance(5, 0, n)
   }
 }
 
