@@ -7,6 +7,16 @@ part of level
 // How many whole passes in a row hold.
 pub type Endurance = passes(Count) | forever
 
+// The step at which a run first stops holding. A start that doesn't hold is pass 0, step 0.
+pub data Breach {
+  pass: Count,       // Counted from 1.
+  step: Count,       // Counted from 1, within the pass.
+  level: Amount,     // After that step.
+  capacity: Amount,  // After that step.
+  spilled: Amount = 0,
+  shortfall: Amount = 0,
+}
+
 // The starts from which the run holds, or none if there aren't any.
 pub fn Summary.starts_that_hold(self, reserve: Amount, headroom: Amount) -> Levels? {
   claim terminates
@@ -33,6 +43,38 @@ pub fn Summary.endurance(self, start: Int, reserve: Amount, headroom: Amount) ->
   @endurance_from(start, reserve, headroom)
 }
 
+// Returns where `times` passes of the steps first stop holding, or none if they hold throughout.
+// Each pass starts with the capacity that the one before it left.
+pub fn first_breach(
+  capacity: Amount,
+  steps: [Step],
+  times: Count,
+  start: Int,
+  reserve: Amount,
+  headroom: Amount,
+) -> Breach? fails StartOutOfRange {
+  claim terminates
+  claim never allocates
+
+  check_start(start, capacity)
+  if not Outcome { capacity, level: start }.keeps(reserve, headroom) {
+    return Breach { pass: 0, step: 0, level: start, capacity }
+  }
+
+  if times == 0 { return none }
+  if breach_in_pass(capacity, steps, 1, start, reserve, headroom) is some(breach) { return breach }
+
+  // Every pass after the first starts and ends with the same capacity. Those that hold are skipped
+  // without adding up their totals, which might not fit.
+  after_first = summarize(capacity, steps).outcome_from(start)
+  later_pass = summarize(after_first.capacity, steps)
+  :passes(skipped) =
+    later_pass.endurance_from(after_first.level, reserve, headroom) else return none
+  if skipped >= times - 1 { return none }
+  level = later_pass.level_after(after_first.level, skipped)
+  breach_in_pass(after_first.capacity, steps, skipped + 2, level, reserve, headroom)
+}
+
 fn Summary.endurance_from(self, start: Amount, reserve: Amount, headroom: Amount) -> Endurance {
   starts = @starts_that_hold(reserve, headroom) else return :passes(0)
   if not starts.has(start) { return :passes(0) }
@@ -46,4 +88,42 @@ fn Summary.endurance_from(self, start: Amount, reserve: Amount, headroom: Amount
   // Otherwise each starts a little nearer to one end of the starts that hold.
   more = if drift > 0 { (starts.highest - start) / drift } else { (start - starts.lowest) / -drift }
   :passes(1 + more)
+}
+
+// The level that `count` passes end at.
+fn Summary.level_after(self, start: Amount, count: Count) -> Amount {
+  if count == 0 { return start }
+  @nearest_end(@outcome_from(start).level + i128(@drift()) * (count - 1))
+}
+
+// Applies the steps of one pass, from a start that holds, until one of them doesn't.
+fn breach_in_pass(
+  capacity: Amount,
+  steps: [Step],
+  pass: Count,
+  start: Amount,
+  reserve: Amount,
+  headroom: Amount,
+) -> Breach? {
+  var outcome = Outcome { capacity, level: start }
+  for at, step in steps {
+    outcome.advance(step)
+    if not outcome.keeps(reserve, headroom) {
+      // No earlier step spilled or ran short, so both totals are this step's.
+      return Breach {
+        pass,
+        step: at + 1,
+        level: outcome.level,
+        capacity: outcome.capacity,
+        spilled: Int(outcome.spilled),
+        shortfall: Int(outcome.shortfall),
+      }
+    }
+  }
+
+  none
+}
+
+fn Outcome.keeps(self, reserve: Amount, headroom: Amount) -> Bool {
+  @spilled == 0 and @shortfall == 0 and @level >= reserve and @room() >= headroom
 }

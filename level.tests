@@ -308,6 +308,62 @@ test "a run whose totals are too large to repeat still has an endurance" {
   expect busy.endurance(0, 0, 0) == :forever
 }
 
+test "the first breach is in the pass after those that hold" {
+  expect first_breach(100, day_steps, times: 9, start: 70, reserve: 0, headroom: 0) is none
+  expect first_breach(100, day_steps, times: 10, start: 70, reserve: 0, headroom: 0)
+    == Breach { pass: 10, step: 1, level: 0, capacity: 100, shortfall: 5 }
+  expect first_breach(100, day_steps, times: 10, start: 70, reserve: 10, headroom: 5)
+    == Breach { pass: 8, step: 1, level: 5, capacity: 100 }
+}
+
+test "a start that doesn't hold is a breach, even with no steps or passes" {
+  start = each(5, 96)
+  expect first_breach(100, day_steps[..each(0, 3)], each(0, 1), start, reserve: 10, headroom: 5)
+    == Breach { pass: 0, step: 0, level: start, capacity: 100 }
+}
+
+test "a start outside the limits is refused, and isn't a breach" {
+  expect first_breach(100, [], 0, 101, 10, 5) fails StartOutOfRange { start: 101, capacity: 100 }
+  expect first_breach(100, [], 0, -1, 10, 5) fails StartOutOfRange { start: -1, capacity: 100 }
+}
+
+test "a later pass can breach the capacity that the first one left" {
+  expect first_breach(100, [:add(20), :set_capacity(50), :withdraw(10)], 5, 25, 0, 0)
+    == Breach { pass: 2, step: 1, level: 50, capacity: 50, spilled: 5 }
+
+  // The first pass ends at 10, and each later one at 20.
+  expect first_breach(10, [:add(1), :top_up, :set_capacity(20)], 5, 0, 0, 0)
+    == Breach { pass: 3, step: 1, level: 20, capacity: 20, spilled: 1 }
+}
+
+test "a distant breach is found at once" {
+  expect first_breach(quintillion, [:add(2), :withdraw(5)], quintillion, quintillion - 2, 0, 0)
+    == Breach {
+      pass: 333_333_333_333_333_333,
+      step: 2,
+      level: 0,
+      capacity: quintillion,
+      shortfall: 1,
+    }
+
+  expect first_breach(largest, [:add(1)], largest, 0, 0, 0) is none
+  expect first_breach(largest, [:add(1)], largest, 1, 0, 0)
+    == Breach { pass: largest, step: 1, level: largest, capacity: largest, spilled: 1 }
+  expect first_breach(10, [], largest, 5, 5, 5) is none
+}
+
+test "a breach is found after the totals have grown too large" {
+  var steps = List<Step>()
+  for _ in 0..32 { steps.extend([:add(1 << 61), :withdraw(1 << 61)]) }
+  steps.push(:withdraw(1))
+
+  start = 1 << 62
+  expect summarize_repeated(largest, steps, start) fails TotalTooLarge {}
+  expect first_breach(largest, steps, start, start, 0, 0) is none
+  expect first_breach(largest, steps, largest, start, 0, 0)
+    == Breach { pass: start + 1, step: 65, level: 0, capacity: largest, shortfall: 1 }
+}
+
 test "the example in the README" {
   week = summarize(100, [:withdraw(30), :add(50), :withdraw(25)]).repeat(7)
   outcome = week.apply(40)

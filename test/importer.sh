@@ -27,7 +27,7 @@ END
 
 # Every public function, with any arguments that their types allow.
 cat > src/main.stet <<'END'
-import local/level { Amount, Count, Step, summarize, summarize_repeated }
+import local/level { Amount, Count, Step, first_breach, summarize, summarize_repeated }
 
 must not panic
 must terminate
@@ -49,6 +49,9 @@ pub fn call_everything(
   if whole.starts_without_spill() is some(starts) { Console.print("{starts}") }
   if whole.starts_without_shortfall() is some(starts) { Console.print("{starts}") }
   if whole.starts_that_hold(reserve, headroom) is some(starts) { Console.print("{starts}") }
+  if first_breach(capacity, steps, times, start, reserve, headroom) is some(breach) {
+    Console.print("{breach}")
+  }
 }
 
 fn main() {

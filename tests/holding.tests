@@ -1,10 +1,17 @@
 // Compares what's said to hold with a replay of every step, in the tank that moves a unit at a
 // time.
-import level { Amount, Step, summarize }
+import level { Amount, Breach, Count, Outcome, Step, first_breach, summarize }
 import ./unit_by_unit { Depth, ShortRun, as_steps, listed, pairs_of_steps, unit_by_unit }
 
 // A larger reserve or headroom would seldom hold in a tank this small.
 type Slack = Int where 0 <= it <= 4
+
+fn is_breached(tank: Outcome, reserve: Amount, headroom: Amount) -> Bool {
+  tank.spilled > 0
+    or tank.shortfall > 0
+    or tank.level < reserve
+    or tank.level + headroom > tank.capacity
+}
 
 fn holds(
   capacity: Amount,
@@ -14,12 +21,42 @@ fn holds(
   headroom: Amount,
 ) -> Bool {
   for done in 0..=steps.size {
-    tank = unit_by_unit(capacity, start, steps[..done])
-    if tank.spilled > 0 or tank.shortfall > 0 { return false }
-    if tank.level < reserve or tank.level + headroom > tank.capacity { return false }
+    if is_breached(unit_by_unit(capacity, start, steps[..done]), reserve, headroom) { return false }
   }
 
   true
+}
+
+fn replay(
+  capacity: Amount,
+  steps: [Step],
+  times: Count,
+  start: Amount,
+  reserve: Amount,
+  headroom: Amount,
+) -> Breach? {
+  var tank = Outcome { capacity, level: start }
+  if is_breached(tank, reserve, headroom) {
+    return Breach { pass: 0, step: 0, level: start, capacity }
+  }
+
+  for pass in 1..=times {
+    for at, step in steps {
+      tank = unit_by_unit(tank.capacity, tank.level, [step])
+      if is_breached(tank, reserve, headroom) {
+        return Breach {
+          pass,
+          step: at + 1,
+          level: tank.level,
+          capacity: tank.capacity,
+          spilled: Int(tank.spilled),
+          shortfall: Int(tank.shortfall),
+        }
+      }
+    }
+  }
+
+  none
 }
 
 // Nine passes are enough for a drift of one unit to cross a tank of 7.
@@ -33,6 +70,9 @@ fn expect_passes_match(
   once = summarize(capacity, steps)
   var written_out = List<Step>()
   for times in 0..=9 {
+    expect first_breach(capacity, steps, times, start, reserve, headroom)
+      == replay(capacity, steps, times, start, reserve, headroom)
+
     if times >= 1 and once.end_capacity() == capacity {
       lasts = match once.endurance(start, reserve, headroom) {
         :passes(count) => count >= times

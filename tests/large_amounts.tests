@@ -2,7 +2,7 @@
 // any size. It follows one start at a time, and its totals have no limit.
 import big { Integer }
 import level { Amount, Count, Levels, Margins, Outcome, Step, Summary, TotalTooLarge }
-import level { summarize, summarize_repeated }
+import level { first_breach, summarize, summarize_repeated }
 import ./unit_by_unit { Depth, ShortRun, as_steps, unit_by_unit }
 
 const largest = Int.max_value()
@@ -245,6 +245,47 @@ test "large runs in proportion to the tank match it when they're repeated" (
 ) {
   for scale in scales {
     expect_repeats_match(depth * scale, enlarged(small, scale), times)
+  }
+}
+
+// Expects the tank to hold up to the first breach, and then to do just what's reported.
+fn expect_breach_matches(
+  capacity: Amount,
+  steps: [Step],
+  times: Count,
+  start: Amount,
+  reserve: Amount,
+  headroom: Amount,
+) {
+  found = first_breach(capacity, steps, times, start, reserve, headroom)
+  held = if found is some(breach) { breach.pass - 1 } else { times }
+  tank = many_passes(capacity, start, steps, held) else panic("these totals fit while a run holds")
+  var margins = many_margins(capacity, start, steps, held)
+  expect tank.spilled == 0 and tank.shortfall == 0
+
+  if found is some(breach) {
+    watch_pass(edit margins, tank.capacity, tank.level, steps[..breach.step - 1])
+    before = one_pass(tank.capacity, tank.level, steps[..breach.step - 1])
+    expect before.spilled == 0 and before.shortfall == 0
+
+    after = one_pass(tank.capacity, tank.level, steps[..breach.step])
+    expect after.level == breach.level and after.capacity == breach.capacity
+    expect after.spilled == breach.spilled and after.shortfall == breach.shortfall
+    expect after.spilled + after.shortfall > 0
+      or not (reserve <= after.level <= after.capacity - headroom)
+  }
+
+  expect margins.lowest_level >= reserve and margins.least_room >= headroom
+}
+
+test "a small run in a large tank first breaches where the tank does" (
+  small: ShortRun,
+  times: Count,
+) {
+  for scale in scales {
+    expect_breach_matches(20 * scale, as_steps(small), times, 9 * scale, 0, 0)
+    expect_breach_matches(20 * scale, as_steps(small), largest, 9 * scale, scale, 2 * scale)
+    expect_breach_matches(20 * scale, enlarged(small, scale), times, 9 * scale, scale, 2 * scale)
   }
 }
 

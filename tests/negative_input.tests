@@ -1,5 +1,5 @@
 // A negative number has to stop the caller at its own line, before it gets into the package.
-import level { Amount, Count, summarize, summarize_repeated }
+import level { Amount, Count, first_breach, summarize, summarize_repeated }
 import runtime
 import sim
 import tasks
@@ -17,6 +17,10 @@ type Entry =
   | headroom_of_starts
   | reserve_of_endurance
   | headroom_of_endurance
+  | capacity_to_breach
+  | count_to_breach
+  | reserve_to_breach
+  | headroom_to_breach
 
 fn pass_as(entry: Entry, n: Int) {
   match entry {
@@ -32,6 +36,10 @@ fn pass_as(entry: Entry, n: Int) {
     :headroom_of_starts => _ = summarize(10, []).starts_that_hold(0, n)
     :reserve_of_endurance => _ = summarize(10, []).endurance(5, n, 0)
     :headroom_of_endurance => _ = summarize(10, []).endurance(5, 0, n)
+    :capacity_to_breach => _ = first_breach(n, [], 0, 0, 0, 0)
+    :count_to_breach => _ = first_breach(10, [], n, 5, 0, 0)
+    :reserve_to_breach => _ = first_breach(10, [], 0, 5, n, 0)
+    :headroom_to_breach => _ = first_breach(10, [], 0, 5, 0, n)
   }
 }
 
