@@ -11,6 +11,14 @@ test "the battery is safe for weeks, but not for a year" {
     From 5000 Wh, a year ends at 4500 Wh, spills 0 and runs 9900 short.
     With a generator, a decade ends at 10000 Wh, spills 339900 and runs 500 short.
     If the battery then wears, it ends at 6000 Wh, spills 343900 and runs 500 short.
+    From 5000 Wh, with no generator:
+      The first week dips to 300 Wh, and comes within 1700 of full.
+      It holds for 2 weeks.
+      First breach: week 3, step 13, at 0 of 10000 Wh, with 0 spilled and 100 short.
+    With a reserve of 200 Wh and a headroom of 500:
+      Starts that hold for a week: 4900 to 6200 Wh.
+      From 5000 Wh, it holds for 1 week.
+      First breach: week 2, step 13, at 100 of 10000 Wh, with 0 spilled and 0 short.
 
     """
 }
