@@ -24,11 +24,8 @@ pub fn Summary.starts_that_hold(self, reserve: Amount, headroom: Amount) -> Leve
 
   safe = try @safe_starts()
   if reserve > @lowest_level_from_full or headroom > @least_room_from_empty { return none }
-
-  lowest = safe.lowest + reserve
-  highest = safe.highest - headroom
-  if lowest > highest { return none }
-  Levels { lowest, highest }
+  if reserve > safe.highest - safe.lowest - headroom { return none }
+  Levels { lowest: safe.lowest + reserve, highest: safe.highest - headroom }
 }
 
 // Returns how many passes of this run hold, one after another. Like one that's repeated, the run
@@ -68,6 +65,7 @@ pub fn first_breach(
   // without adding up their totals, which might not fit.
   after_first = summarize(capacity, steps).outcome_from(start)
   later_pass = summarize(after_first.capacity, steps)
+  proof capacity_settles(capacity, after_first.capacity, steps)
   :passes(skipped) =
     later_pass.endurance_from(after_first.level, reserve, headroom) else return none
   if skipped >= times - 1 { return none }
@@ -92,6 +90,8 @@ fn Summary.endurance_from(self, start: Amount, reserve: Amount, headroom: Amount
 
 // The level that `count` passes end at.
 fn Summary.level_after(self, start: Amount, count: Count) -> Amount {
+  proved require start <= @start_capacity
+
   if count == 0 { return start }
   @nearest_end(@outcome_from(start).level + i128(@drift()) * (count - 1))
 }
@@ -105,8 +105,14 @@ fn breach_in_pass(
   reserve: Amount,
   headroom: Amount,
 ) -> Breach? {
+  proved require start <= capacity
+
   var outcome = Outcome { capacity, level: start }
   for at, step in steps {
+    invariant outcome.ledger() == one_by_one(capacity, start, steps[..at])
+    invariant outcome.ledger().largest_total() <= at * Int.max_value()
+    invariant outcome.spilled == 0 and outcome.shortfall == 0
+
     outcome.advance(step)
     if not outcome.keeps(reserve, headroom) {
       // No earlier step spilled or ran short, so both totals are this step's.

@@ -6,7 +6,7 @@
 
 pub module
 
-part holding, model, proofs/level
+part holding, model, proofs/level, proofs/margins
 
 must not panic
 
@@ -98,6 +98,10 @@ pub fn summarize(capacity: Amount, steps: [Step]) -> Summary {
     invariant from_empty.ledger() == one_by_one(capacity, 0, steps[..at])
     invariant from_full.ledger() == one_by_one(capacity, capacity, steps[..at])
 
+    // So are both margins.
+    invariant least_room_from_empty == closest(capacity, 0, steps[..at]).least_room
+    invariant lowest_level_from_full == closest(capacity, capacity, steps[..at]).lowest_level
+
     // No list is long enough to overflow a Total.
     invariant from_empty.ledger().largest_total() <= at * Int.max_value()
     invariant from_full.ledger().largest_total() <= at * Int.max_value()
@@ -158,6 +162,18 @@ pub fn Summary.apply(self, start: Int) -> Outcome fails StartOutOfRange {
 pub fn Summary.margins(self, start: Int) -> Margins fails StartOutOfRange {
   claim terminates
   claim never allocates
+  claim if 0 <= start <= @start_capacity {
+    succeeds
+  } else {
+    fails StartOutOfRange(refusal)
+      and refusal == StartOutOfRange { start, capacity: @start_capacity }
+  }
+
+  claim every steps: [Step] {
+    if succeeds and @describes(steps) { result.gaps() == closest(@start_capacity, start, steps) }
+  } by {
+    margins_match_steps(self, start, steps)
+  }
 
   check_start(start, @start_capacity)
   @margins_from(start)
@@ -362,6 +378,8 @@ fn Summary.then_passes(self, pass: Summary, count: Count) -> Summary fails Total
     result.from_empty.ledger() == empty and result.from_full.ledger() == full
   }
 
+  claim if succeeds { result.best() == @best_through_passes(pass, count) }
+
   if count == 0 { return self }
   after_empty = pass.cycle_margins(@from_empty.level, count)
   after_full = pass.cycle_margins(@from_full.level, count)
@@ -402,6 +420,8 @@ fn Summary.cycle_from(self, start: Amount, count: Count) -> Outcome fails TotalT
 // that comes nearest to each limit.
 fn Summary.cycle_margins(self, start: Amount, count: Count) -> Margins {
   proved require @can_cycle_from(start), count >= 1
+
+  claim result.gaps() == @cycled_gaps(start, count)
 
   first = @margins_from(start)
   last = @margins_from(@nearest_end(start + i128(@drift()) * (count - 1)))
@@ -512,6 +532,8 @@ fn Summary.outcome_from(self, start: Amount) -> Outcome {
 // room.
 fn Summary.margins_from(self, start: Amount) -> Margins {
   proved require start <= @start_capacity
+
+  claim result.gaps() == @gaps_from(start)
 
   spare_units = start - @avoidable_shortfall()
   spare_room = @start_capacity - start - @avoidable_spill()

@@ -67,10 +67,36 @@ pub spec fn Outcome.ledger(self) -> Ledger {
   }
 }
 
+// Margins whose numbers can be any size.
+pub spec data Gaps { lowest_level: Int, least_room: Int }
+
+// The margins that applying the steps one by one shows, at the start and after each of them.
+pub spec fn closest(capacity: Int, start: Int, steps: [Step]) -> Gaps {
+  now = one_by_one(capacity, start, steps).gaps()
+  if steps.is_empty() { now } else { closest(capacity, start, steps[..steps.size - 1]).least(now) }
+}
+
+pub spec fn Ledger.gaps(self) -> Gaps {
+  Gaps { lowest_level: @level, least_room: @capacity - @level }
+}
+
+pub spec fn Margins.gaps(self) -> Gaps {
+  Gaps { lowest_level: @lowest_level, least_room: @least_room }
+}
+
+pub spec fn Gaps.least(self, other: Gaps) -> Gaps {
+  Gaps {
+    lowest_level: min(@lowest_level, other.lowest_level),
+    least_room: min(@least_room, other.least_room),
+  }
+}
+
 // Whether this is a summary of those steps.
 pub spec fn Summary.describes(self, steps: [Step]) -> Bool {
   @from_empty.ledger() == one_by_one(@start_capacity, 0, steps)
     and @from_full.ledger() == one_by_one(@start_capacity, @start_capacity, steps)
+    and @least_room_from_empty == closest(@start_capacity, 0, steps).least_room
+    and @lowest_level_from_full == closest(@start_capacity, @start_capacity, steps).lowest_level
 }
 
 // Whether the steps take some total past what a Total holds. Each total is largest either from

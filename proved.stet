@@ -1,6 +1,6 @@
 // Laws about several calls, made as a user would make them. This file is only here for its proofs,
 // and the package's users can't import it.
-import ./level { Amount, Ledger, Step, Summary, is_safe_start, one_by_one, summarize }
+import ./level { Amount, Ledger, Step, Summary, closest, is_safe_start, one_by_one, summarize }
 
 part proofs/tank
 
@@ -26,6 +26,7 @@ pub fn are_equal(a: Summary, b: Summary, a_steps: [Step], b_steps: [Step]) -> Bo
   claim result
     == (b.start_capacity == capacity and every start in 0..=capacity {
       one_by_one(capacity, start, a_steps) == one_by_one(capacity, start, b_steps)
+        and closest(capacity, start, a_steps) == closest(capacity, start, b_steps)
     })
 
   prove every start in 0..=capacity {
@@ -41,6 +42,21 @@ pub fn are_equal(a: Summary, b: Summary, a_steps: [Step], b_steps: [Step]) -> Bo
     // Likewise for the other run.
     prove if b.apply(start) returns outcome {
       outcome.ledger() == one_by_one(capacity, start, b_steps)
+    }
+  }
+
+  // The same goes for their margins.
+  prove every start in 0..=capacity {
+    if a == b {
+      closest(capacity, start, a_steps) == closest(capacity, start, b_steps)
+    }
+  } by {
+    prove if a.margins(start) returns margins {
+      margins.gaps() == closest(capacity, start, a_steps)
+    }
+
+    prove if b.margins(start) returns margins {
+      margins.gaps() == closest(capacity, start, b_steps)
     }
   }
 

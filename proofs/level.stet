@@ -120,12 +120,22 @@ proof fn summaries_join(summary: Summary, next: Summary, first: [Step], second: 
 
   claim one_by_one(capacity, 0, first + second) == summary.from_empty.ledger().through(next)
   claim one_by_one(capacity, capacity, first + second) == summary.from_full.ledger().through(next)
+  claim best_gaps(capacity, first + second) == summary.best().least(Gaps {
+    lowest_level: next.gaps_from(summary.from_full.level).lowest_level,
+    least_room: next.gaps_from(summary.from_empty.level).least_room,
+  })
 
   // The argument is the same from empty and from full.
   runs_join(capacity, 0, first, second)
   runs_join(capacity, capacity, first, second)
   extremes_settle_every_start(next.start_capacity, summary.from_empty.level, second)
   extremes_settle_every_start(next.start_capacity, summary.from_full.level, second)
+
+  // Likewise for the margins.
+  margins_join(capacity, 0, first, second)
+  margins_join(capacity, capacity, first, second)
+  margins_match_steps(next, summary.from_empty.level, second)
+  margins_match_steps(next, summary.from_full.level, second)
 }
 
 proof fn repeats_split(steps: [Step], a: Int, b: Int) {
@@ -221,6 +231,9 @@ proof fn passes_join(summary: Summary, pass: Summary, count: Int, first: [Step],
   claim one_by_one(capacity, 0, whole) == summary.from_empty.ledger().through_passes(pass, count)
   claim one_by_one(capacity, capacity, whole)
     == summary.from_full.ledger().through_passes(pass, count)
+  claim best_gaps(capacity, whole) == summary.best_through_passes(pass, count) by {
+    margins_of_passes_join(summary, pass, count, first, steps)
+  }
 
   // The argument is the same from empty and from full.
   runs_join(capacity, 0, first, repeated(steps, count))
@@ -240,6 +253,7 @@ proof fn passes_repeat(pass: Summary, times: Int) {
     if pass.describes(steps) {
       one_by_one(capacity, 0, repeated(steps, times)) == empty
         and one_by_one(capacity, capacity, repeated(steps, times)) == full
+        and best_gaps(capacity, repeated(steps, times)) == pass.best_through_passes(pass, times - 1)
     }
   } by {
     repeats_split(steps, 1, times - 1)
