@@ -21,6 +21,16 @@ pub data Breach {
 pub fn Summary.starts_that_hold(self, reserve: Amount, headroom: Amount) -> Levels? {
   claim terminates
   claim never allocates
+  claim if reserve == 0 and headroom == 0 { result == @safe_starts() }
+  claim every steps: [Step] {
+    every start: Int {
+      if @describes(steps) {
+        includes(result, start) == holds(@start_capacity, start, steps, reserve, headroom)
+      }
+    }
+  } by {
+    holding_matches_steps(self, start, steps, reserve, headroom)
+  }
 
   safe = try @safe_starts()
   if reserve > @lowest_level_from_full or headroom > @least_room_from_empty { return none }
@@ -34,6 +44,27 @@ pub fn Summary.endurance(self, start: Int, reserve: Amount, headroom: Amount) ->
     fails StartOutOfRange | CapacityMismatch {
   claim terminates
   claim never allocates
+  claim if not (0 <= start <= @start_capacity) {
+    fails StartOutOfRange(refusal)
+      and refusal == StartOutOfRange { start, capacity: @start_capacity }
+  } else if @end_capacity() != @start_capacity {
+    fails CapacityMismatch { ends_with, next_starts_with }
+      and ends_with == @end_capacity()
+      and next_starts_with == @start_capacity
+  } else {
+    succeeds
+  }
+
+  claim every steps: [Step] {
+    every count: Int {
+      if succeeds and @describes(steps) and count >= 1 {
+        result.is_at_least(count)
+          == holds(@start_capacity, start, repeated(steps, count), reserve, headroom)
+      }
+    }
+  } by {
+    lasting_matches_steps(self, start, count, steps, reserve, headroom)
+  }
 
   check_start(start, @start_capacity)
   @check_leads_into(self)
@@ -74,6 +105,12 @@ pub fn first_breach(
 }
 
 fn Summary.endurance_from(self, start: Amount, reserve: Amount, headroom: Amount) -> Endurance {
+  claim every count: Int {
+    if count >= 1 {
+      result.is_at_least(count) == @lasts(start, count, reserve, headroom)
+    }
+  }
+
   starts = @starts_that_hold(reserve, headroom) else return :passes(0)
   if not starts.has(start) { return :passes(0) }
 

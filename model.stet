@@ -144,3 +144,16 @@ pub spec fn is_safe_start(capacity: Int, start: Int, steps: [Step]) -> Bool {
 pub spec fn includes(levels: Levels?, level: Int) -> Bool {
   levels is some(range) and range.lowest <= level <= range.highest
 }
+
+pub spec fn holds(capacity: Int, start: Int, steps: [Step], reserve: Int, headroom: Int) -> Bool {
+  is_safe_start(capacity, start, steps)
+    and closest(capacity, start, steps).lowest_level >= reserve
+    and closest(capacity, start, steps).least_room >= headroom
+}
+
+pub spec fn Endurance.is_at_least(self, count: Int) -> Bool {
+  match self {
+    :passes(passes) => passes >= count
+    :forever => true
+  }
+}
