@@ -83,8 +83,22 @@ pub fn first_breach(
 ) -> Breach? fails StartOutOfRange {
   claim terminates
   claim never allocates
+  claim if 0 <= start <= capacity {
+    succeeds
+  } else {
+    fails StartOutOfRange(refusal) and refusal == StartOutOfRange { start, capacity }
+  }
+
+  claim if succeeds {
+    (result is none) == holds(capacity, start, repeated(steps, times), reserve, headroom)
+  }
+
+  claim if succeeds and result is some(breach) {
+    breach.is_first(capacity, start, steps, times, reserve, headroom)
+  }
 
   check_start(start, capacity)
+  proof holding_begins(capacity, start, steps, times, reserve, headroom)
   if not Outcome { capacity, level: start }.keeps(reserve, headroom) {
     return Breach { pass: 0, step: 0, level: start, capacity }
   }
@@ -94,14 +108,35 @@ pub fn first_breach(
 
   // Every pass after the first starts and ends with the same capacity. Those that hold are skipped
   // without adding up their totals, which might not fit.
-  after_first = summarize(capacity, steps).outcome_from(start)
+  after_first = summarize(capacity, steps).apply(start)
   later_pass = summarize(after_first.capacity, steps)
   proof capacity_settles(capacity, after_first.capacity, steps)
+  proof later_passes_last(capacity, start, steps, later_pass, times - 1, reserve, headroom)
   :passes(skipped) =
     later_pass.endurance_from(after_first.level, reserve, headroom) else return none
   if skipped >= times - 1 { return none }
+
+  proof later_passes_last(capacity, start, steps, later_pass, skipped, reserve, headroom)
   level = later_pass.level_after(after_first.level, skipped)
-  breach_in_pass(after_first.capacity, steps, skipped + 2, level, reserve, headroom)
+  prove level == later_pass.carried(after_first.level, skipped) by {
+    if skipped > 0 {
+      one_more_pass_holds(later_pass, after_first.level, skipped, reserve, headroom)
+    }
+  }
+
+  prove not later_pass.lasts(after_first.level, skipped + 1, reserve, headroom)
+  proof holding_matches_steps(later_pass, level, steps, reserve, headroom)
+  found = breach_in_pass(after_first.capacity, steps, skipped + 2, level, reserve, headroom)
+  proof breach_follows(
+    found,
+    capacity,
+    start,
+    repeated(steps, skipped + 1),
+    steps,
+    reserve,
+    headroom,
+  )
+  found
 }
 
 fn Summary.endurance_from(self, start: Amount, reserve: Amount, headroom: Amount) -> Endurance {
@@ -129,6 +164,12 @@ fn Summary.endurance_from(self, start: Amount, reserve: Amount, headroom: Amount
 fn Summary.level_after(self, start: Amount, count: Count) -> Amount {
   proved require start <= @start_capacity
 
+  claim if count == 0
+      or (@holds_from(start, 0, 0)
+        and @from_empty.level <= @carried(start, count) <= @from_full.level) {
+    result == @carried(start, count)
+  }
+
   if count == 0 { return start }
   @nearest_end(@outcome_from(start).level + i128(@drift()) * (count - 1))
 }
@@ -142,16 +183,23 @@ fn breach_in_pass(
   reserve: Amount,
   headroom: Amount,
 ) -> Breach? {
-  proved require start <= capacity
+  proved require holds(capacity, start, [], reserve, headroom)
+
+  claim (result is none) == holds(capacity, start, steps, reserve, headroom)
+  claim if result is some(breach) {
+    breach.pass == pass and breach.is_first_after(capacity, start, [], steps, reserve, headroom)
+  }
 
   var outcome = Outcome { capacity, level: start }
   for at, step in steps {
     invariant outcome.ledger() == one_by_one(capacity, start, steps[..at])
     invariant outcome.ledger().largest_total() <= at * Int.max_value()
-    invariant outcome.spilled == 0 and outcome.shortfall == 0
+    invariant holds(capacity, start, steps[..at], reserve, headroom)
 
     outcome.advance(step)
     if not outcome.keeps(reserve, headroom) {
+      proof holding_joins(capacity, start, steps[..at + 1], steps[at + 1..], reserve, headroom)
+
       // No earlier step spilled or ran short, so both totals are this step's.
       return Breach {
         pass,

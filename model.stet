@@ -157,3 +157,47 @@ pub spec fn Endurance.is_at_least(self, count: Int) -> Bool {
     :forever => true
   }
 }
+
+// Whether `times` passes of the steps hold up to this breach, and no further.
+pub spec fn Breach.is_first(
+  self,
+  capacity: Int,
+  start: Int,
+  steps: [Step],
+  times: Int,
+  reserve: Int,
+  headroom: Int,
+) -> Bool {
+  if @pass == 0 {
+    @step == 0
+      and not holds(capacity, start, [], reserve, headroom)
+      and @reports(one_by_one(capacity, start, []))
+  } else {
+    @pass <= times
+      and @is_first_after(capacity, start, repeated(steps, @pass - 1), steps, reserve, headroom)
+  }
+}
+
+// The same, for a breach in the pass that follows the earlier steps.
+pub spec fn Breach.is_first_after(
+  self,
+  capacity: Int,
+  start: Int,
+  earlier: [Step],
+  steps: [Step],
+  reserve: Int,
+  headroom: Int,
+) -> Bool {
+  1 <= @step <= steps.size
+    and holds(capacity, start, earlier + steps[..@step - 1], reserve, headroom)
+    and not holds(capacity, start, earlier + steps[..@step], reserve, headroom)
+    and @reports(one_by_one(capacity, start, earlier + steps[..@step]))
+}
+
+// Nothing spills or runs short while a run holds, so those two totals are the last step's own.
+pub spec fn Breach.reports(self, ledger: Ledger) -> Bool {
+  @level == ledger.level
+    and @capacity == ledger.capacity
+    and @spilled == ledger.spilled
+    and @shortfall == ledger.shortfall
+}

@@ -112,3 +112,89 @@ proof fn lasting_matches_steps(
   holding_matches_steps(pass, pass.carried(start, count - 1), steps, reserve, headroom)
   summary_matches_steps(pass, pass.carried(start, count - 1), steps)
 }
+
+// A run stops holding if its start or its first pass does.
+proof fn holding_begins(
+  capacity: Int,
+  start: Int,
+  steps: [Step],
+  times: Int,
+  reserve: Int,
+  headroom: Int,
+) {
+  claim if holds(capacity, start, repeated(steps, times), reserve, headroom) {
+    holds(capacity, start, [], reserve, headroom)
+      and (times <= 0 or holds(capacity, start, steps, reserve, headroom))
+  }
+
+  holding_joins(capacity, start, [], repeated(steps, times), reserve, headroom)
+  if times > 0 {
+    first_pass_splits_off(steps, times - 1)
+    holding_joins(capacity, start, steps, repeated(steps, times - 1), reserve, headroom)
+  }
+}
+
+proof fn first_pass_splits_off(steps: [Step], count: Int) {
+  require count >= 0
+
+  claim repeated(steps, count + 1) == steps + repeated(steps, count)
+
+  repeats_split(steps, 1, count)
+}
+
+// What `count` more passes do, after a first one that holds.
+proof fn later_passes_last(
+  capacity: Int,
+  start: Int,
+  steps: [Step],
+  later: Summary,
+  count: Int,
+  reserve: Amount,
+  headroom: Amount,
+) {
+  spec first = one_by_one(capacity, start, steps)
+
+  require holds(capacity, start, steps, reserve, headroom), count >= 0
+  require later.start_capacity == first.capacity, later.leads_into(later), later.describes(steps)
+
+  spec end = one_by_one(capacity, start, repeated(steps, count + 1))
+  spec lasts = count == 0 or later.lasts(first.level, count, reserve, headroom)
+
+  claim lasts == holds(capacity, start, repeated(steps, count + 1), reserve, headroom)
+  claim if lasts {
+    end.capacity == first.capacity and end.level == later.carried(first.level, count)
+  }
+
+  first_pass_splits_off(steps, count)
+  if count > 0 {
+    lasting_matches_steps(later, first.level, count, steps, reserve, headroom)
+    holding_joins(capacity, start, steps, repeated(steps, count), reserve, headroom)
+    runs_join(capacity, start, steps, repeated(steps, count))
+  }
+}
+
+// The first breach in a pass is the first in the whole run, if the earlier steps hold.
+proof fn breach_follows(
+  found: Breach?,
+  capacity: Int,
+  start: Int,
+  earlier: [Step],
+  steps: [Step],
+  reserve: Int,
+  headroom: Int,
+) {
+  require holds(capacity, start, earlier, reserve, headroom)
+
+  spec middle = one_by_one(capacity, start, earlier)
+
+  claim if found is some(breach)
+      and breach.is_first_after(middle.capacity, middle.level, [], steps, reserve, headroom) {
+    breach.is_first_after(capacity, start, earlier, steps, reserve, headroom)
+  }
+
+  if found is some(breach) and 1 <= breach.step <= steps.size {
+    holding_joins(capacity, start, earlier, steps[..breach.step - 1], reserve, headroom)
+    holding_joins(capacity, start, earlier, steps[..breach.step], reserve, headroom)
+    runs_join(capacity, start, earlier, steps[..breach.step])
+  }
+}
