@@ -1,6 +1,8 @@
 // Laws about several calls, made as a user would make them. This file is only here for its proofs,
 // and the package's users can't import it.
-import ./level { Amount, Ledger, Step, Summary, closest, is_safe_start, one_by_one, summarize }
+import ./level {
+  Amount, Ledger, Step, Summary, closest, holds, is_safe_start, one_by_one, summarize,
+}
 
 part proofs/tank
 
@@ -85,6 +87,65 @@ pub fn is_called_unsafe(summary: Summary, start: Int, steps: [Step]) -> Bool {
 
   proof fitting_steps_lose_nothing(summary.start_capacity, start, steps)
   not summary.is_safe(start)
+}
+
+// A planner who's told that a start holds never loses the reserve or the headroom, and each step
+// fits. One who's told that it doesn't would have lost something. This looks at the tank after each
+// step, so it doesn't depend on how margins are worked out.
+pub fn is_said_to_hold(
+  summary: Summary,
+  start: Int,
+  steps: [Step],
+  reserve: Amount,
+  headroom: Amount,
+) -> Bool {
+  proved require summary.describes(steps), 0 <= start <= summary.start_capacity
+
+  spec capacity = summary.start_capacity
+
+  claim result
+    == (every_step_fits(capacity, start, steps)
+      and stays_clear(capacity, start, steps, reserve, headroom))
+
+  proof margins_miss_no_step(capacity, start, steps, reserve, headroom)
+  proof fitting_steps_lose_nothing(capacity, start, steps)
+  prove every at in 0..steps.size {
+    if is_safe_start(capacity, start, steps) {
+      can_take(one_by_one(capacity, start, steps[..at]), steps[at])
+    }
+  } by {
+    no_loss_means_every_step_fits(capacity, start, steps, at)
+  }
+
+  summary.starts_that_hold(reserve, headroom) is some(starts) and starts.has(start)
+}
+
+spec fn stays_clear(capacity: Int, start: Int, steps: [Step], reserve: Int, headroom: Int) -> Bool {
+  every done in 0..=steps.size {
+    is_clear(one_by_one(capacity, start, steps[..done]), reserve, headroom)
+  }
+}
+
+spec fn is_clear(tank: Ledger, reserve: Int, headroom: Int) -> Bool {
+  reserve <= tank.level and tank.level + headroom <= tank.capacity
+}
+
+// The margins are the largest reserve and headroom that the tank stays clear of.
+proof fn margins_miss_no_step(
+  capacity: Int,
+  start: Int,
+  steps: [Step],
+  reserve: Int,
+  headroom: Int,
+) {
+  spec gaps = closest(capacity, start, steps)
+
+  claim stays_clear(capacity, start, steps, reserve, headroom)
+    == (reserve <= gaps.lowest_level and headroom <= gaps.least_room)
+
+  if steps.size > 0 {
+    margins_miss_no_step(capacity, start, steps[..steps.size - 1], reserve, headroom)
+  }
 }
 
 spec fn every_step_fits(capacity: Int, start: Int, steps: [Step]) -> Bool {
