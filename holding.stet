@@ -124,7 +124,6 @@ pub fn first_breach(
     }
   }
 
-  prove not later_pass.lasts(after_first.level, skipped + 1, reserve, headroom)
   proof holding_matches_steps(later_pass, level, steps, reserve, headroom)
   found = breach_in_pass(after_first.capacity, steps, skipped + 2, level, reserve, headroom)
   proof breach_follows(

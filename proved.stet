@@ -57,6 +57,7 @@ pub fn are_equal(a: Summary, b: Summary, a_steps: [Step], b_steps: [Step]) -> Bo
       margins.gaps() == closest(capacity, start, a_steps)
     }
 
+    // Likewise for the other run.
     prove if b.margins(start) returns margins {
       margins.gaps() == closest(capacity, start, b_steps)
     }

@@ -108,7 +108,6 @@ proof fn lasting_matches_steps(
     prove repeated(steps, count) == steps
   }
 
-  one_more_pass_holds(pass, start, count, reserve, headroom)
   holding_matches_steps(pass, pass.carried(start, count - 1), steps, reserve, headroom)
   summary_matches_steps(pass, pass.carried(start, count - 1), steps)
 }
@@ -138,8 +137,6 @@ proof fn first_pass_splits_off(steps: [Step], count: Int) {
   require count >= 0
 
   claim repeated(steps, count + 1) == steps + repeated(steps, count)
-
-  repeats_split(steps, 1, count)
 }
 
 // What `count` more passes do, after a first one that holds.
@@ -194,7 +191,6 @@ proof fn breach_follows(
 
   if found is some(breach) and 1 <= breach.step <= steps.size {
     holding_joins(capacity, start, earlier, steps[..breach.step - 1], reserve, headroom)
-    holding_joins(capacity, start, earlier, steps[..breach.step], reserve, headroom)
     runs_join(capacity, start, earlier, steps[..breach.step])
   }
 }

@@ -135,7 +135,7 @@ proof fn summaries_join(summary: Summary, next: Summary, first: [Step], second: 
   margins_join(capacity, 0, first, second)
   margins_join(capacity, capacity, first, second)
   margins_match_steps(next, summary.from_empty.level, second)
-  margins_match_steps(next, summary.from_full.level, second)
+  margins_match_steps(next, summary.from_full.level, second)  // As from empty.
 }
 
 proof fn repeats_split(steps: [Step], a: Int, b: Int) {

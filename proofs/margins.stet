@@ -145,6 +145,6 @@ proof fn margins_of_passes_join(
     margins_join(capacity, 0, first, repeated(steps, count))
     cycled_gaps_match_steps(pass, summary.from_empty.level, count, steps)
     margins_join(capacity, capacity, first, repeated(steps, count))
-    cycled_gaps_match_steps(pass, summary.from_full.level, count, steps)
+    cycled_gaps_match_steps(pass, summary.from_full.level, count, steps)  // As from empty.
   }
 }
