@@ -2,16 +2,18 @@
 A battery, a tank or a buffer stops at full and at empty, so the order of its changes matters, and
 they can't simply be summed. This Stet package collapses any run of changes into one small value, a
 `Summary`. That gives the final level, the spill and the shortfall from any start, and the starts
-that avoid both. Summaries can be joined, and repeated any number of times, in constant time.
+that avoid both. It also says how close the run comes to its limits, and how long it keeps a
+reserve. Summaries can be joined, and repeated any number of times, in constant time.
 
 Add it to your project with `stet add PATH_TO_THIS_FOLDER local/level`, and then:
 
 ```stet
-import local/level { summarize }
+import local/level { Step, first_breach, summarize }
 
 fn main() {
   // A tank of 100 liters is drawn on in the morning, fed at noon and drawn on at night.
-  day = summarize(100, [:withdraw(30), :add(50), :withdraw(25)])
+  steps: List<Step> = [:withdraw(30), :add(50), :withdraw(25)]
+  day = summarize(100, steps)
   week = day.repeat(7)
 
   outcome = week.apply(40)
@@ -24,6 +26,16 @@ fn main() {
   // Fill it up at the end of every week, for a billion weeks.
   ages = week.then_steps([:top_up]).repeat(1_000_000_000)
   Console.print("{ages.apply(100).spilled} spilled")  // 20000000000 spilled
+
+  // From 70, keep 10 liters in reserve and room for 5 more.
+  Console.print("dips to {week.margins(70).lowest_level}")  // dips to 10
+  if day.endurance(70, reserve: 10, headroom: 5) is :passes(days) {
+    Console.print("holds for {days} days")  // holds for 7 days
+  }
+
+  if first_breach(100, steps, times: 365, start: 70, reserve: 10, headroom: 5) is some(breach) {
+    Console.print("down to {breach.level} on day {breach.pass}")  // down to 5 on day 8
+  }
 }
 ```
 
@@ -31,7 +43,8 @@ demo/main.stet is a longer example, which plans a solar battery. To build it, ru
 `stet build demo/main.stet -o tmp/demo`.
 
 ## Steps
-A level runs from 0 to the capacity, in whole units. To keep a reserve, count from the top of it.
+A level runs from 0 to the capacity, in whole units. To plan for a reserve, use the true capacity
+and levels, and ask whether the run [holds](#margins-and-holding).
 
 | Step | What it does |
 |-|-|
@@ -53,24 +66,48 @@ A level runs from 0 to the capacity, in whole units. To keep a reserve, count fr
 | `summary.safe_starts()` | The `lowest` and `highest` start from which nothing spills or runs short, or none. |
 | `summary.starts_without_spill()`, `summary.starts_without_shortfall()` | The same, for just one of the two. |
 | `summary.is_safe(start)` | Whether that start is among the safe ones. |
+| `summary.margins(start)` | `Margins`, with the run's `lowest_level` and `least_room`. |
+| `summary.starts_that_hold(reserve, headroom)` | The `lowest` and `highest` start from which the run holds, or none. |
+| `summary.endurance(start, reserve, headroom)` | How many whole passes in a row hold: `:passes(n)` or `:forever`. |
+| `first_breach(capacity, steps, times, start, reserve, headroom)` | The `Breach` at which that many passes first stop holding, or none. |
 | `summary.start_capacity`, `summary.end_capacity()` | The capacity before and after the run. |
 
-A summary holds only its starting capacity and two outcomes, `from_empty` and `from_full`. Two
-summaries are `==` exactly when their runs start with the same capacity and have the same outcome
-from every start. In bench/main.stet, summarizing took about 17 ns a step, `apply` 5 ns, `then`
-20 ns and `repeat` 60 ns.
+A summary keeps only its starting capacity, the outcomes `from_empty` and `from_full`, and the
+margins `least_room_from_empty` and `lowest_level_from_full`. Two summaries are `==` exactly when
+their runs start with the same capacity, and have the same outcome and margins from every start. In
+bench/main.stet, summarizing took at best about 15 ns a step, `apply` 5 ns, `then` 30 ns and
+`repeat` 70 ns.
+
+## Margins and holding
+Room is the capacity then in force, less the level. The lowest level and the least room are taken at
+the start and after every step. So a shortfall makes the lowest level 0, and a spill or a top-up
+makes the least room 0.
+
+A run *holds* from a start if nothing spills or runs short, its lowest level is at least the
+reserve, and its least room is at least the headroom. Those two only judge the run, so a withdrawal
+still takes from the reserve. If both are 0, the starts that hold are the safe starts.
+
+A `Breach` has the `pass` and the `step` within it, both counted from 1, the `level` and `capacity`
+after that step, and that step's `spilled` and `shortfall`. Each pass starts with the capacity that
+the last one left. A start that's already below the reserve or short of headroom is pass 0, step 0,
+even if there are no steps or passes.
+
+None of these four calls is refused for large totals, or takes time for each pass. `first_breach`
+goes through its list of steps at most four times.
 
 ## Failures
-- `StartOutOfRange`: `apply` was given a start below 0 or above the starting capacity.
+- `StartOutOfRange`: `apply`, `margins`, `endurance` or `first_breach` was given a start below 0 or
+  above the starting capacity. This comes before any other failure.
 - `CapacityMismatch`: `then` or `repeat` would start a run with a capacity that it wasn't summarized
   for. `then_steps` and `summarize_repeated` take the steps themselves, so they never fail this way.
   To repeat a run that changes the capacity and is too long to list, build it as `first`, and again
   as `later` for `first.end_capacity()`. Then write `first.then(later.repeat(times - 1))`.
+  `endurance` fails this way for any run that ends with another capacity. `first_breach` doesn't.
 - `TotalTooLarge`: from some start, a total would pass 2^127 - 1. Totals are `i128`s. Each summary
   is judged by all of its own starts, even those that an earlier run would never leave it at.
 
-Amounts, capacities and counts can be any Int from 0 up. A negative one panics at your call, so read
-outside input with `Amount.of(n)` or `Count.of(n)`, which return none for it.
+Amounts, capacities, reserves, headrooms and counts can be any Int from 0 up. A negative one panics
+at your call, so read outside input with `Amount.of(n)` or `Count.of(n)`, which return none for it.
 
 ## What's proved
 These hold for all steps, starts and counts, apart from the failures above. model.stet says what
@@ -82,6 +119,14 @@ applying steps one by one means, and it's proved to agree with a tank that moves
   The end is between empty and full, and no total is negative.
 - A start is called safe exactly when nothing spills or runs short, and likewise for each of the two
   alone. It's also called safe exactly when every step finds the units or the room that it needs.
+- Margins are exactly what applying the steps one by one shows, however the run was grouped or
+  repeated.
+- A start is said to hold exactly when it does: every step fits, and the reserve and the headroom
+  are there at the start and after each step. With neither, those are the safe starts.
+- For every count from 1 to the largest Int, that many passes hold exactly when the endurance is at
+  least that count, or forever.
+- There's no first breach exactly when all the passes hold. Otherwise the run holds up to the step
+  that's named and no further, and the breach has the numbers that the steps give one by one.
 - Two summaries are `==` exactly as described above, and `end_capacity()` is the capacity that the
   run ends with from every start.
 - Each failure happens exactly in the case that's listed above, with the start and the capacities at
@@ -89,23 +134,26 @@ applying steps one by one means, and it's proved to agree with a tank that moves
 - Nothing inside the package panics, and every call comes to an end. test/importer.sh proves both
   again in a program that adds the package, and says `must not panic` and `must terminate`.
 
-The compiler also checks that making, applying or working backward from a summary allocates no
-memory. It does that for this folder's build, and not for your program or for JavaScript.
+The compiler also checks that making a summary, asking it anything or finding a first breach
+allocates no memory. It does that for this folder's build, and not for your program or for
+JavaScript.
 
 The proofs can't show that the model and the tank both mean what the table of steps says, and they
 don't say how long a call takes.
 
 ## What's checked at run time
-A negative amount, capacity or count panics in your code, before it gets into the package. That's
-checked on every call where the compiler can't rule it out, and tests/negative_input.tests tries
-each way of passing one.
+A negative amount, capacity, reserve, headroom or count panics in your code, before it gets into the
+package. That's checked on every call where the compiler can't rule it out, and
+tests/negative_input.tests tries each way of passing one.
 
 ## What's only tested
 - That the steps have the meanings in the table above. level.tests has worked examples, and two
   more tanks are compared with the outcomes and safe starts of plain, joined and repeated summaries.
   tests/unit_by_unit.tests tries every start of small tanks. tests/large_amounts.tests tries chosen
   starts, with amounts and counts up to the largest Int and totals on both sides of the limit.
-- That repeating doesn't take time for each pass. The tests use counts up to the largest Int.
+  Both compare margins too, and tests/holding.tests replays each step to see what holds.
+- That repeating, endurance and the first breach don't take time for each pass. The tests use counts
+  up to the largest Int.
 - The messages of failures, and the demo.
 
 The times above were measured by hand, and no test checks them.

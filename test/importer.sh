@@ -23,6 +23,9 @@ diff - "$work/printed" <<'END'
 25 left, 20 short
 start with 60 to 80
 20000000000 spilled
+dips to 10
+holds for 7 days
+down to 5 on day 8
 END
 
 # Every public function, with any arguments that their types allow.
