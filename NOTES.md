@@ -1,11 +1,13 @@
 # Notes
 
 ## Open questions about the spec
-- **Does "existing importers need no edits" cover a pattern that lists all of a summary's fields?**
-  `Summary { start_capacity, from_empty, from_full } = summary` now needs a `..` at its end, and the
-  compiler says so. Runs with the same two outcomes can have different margins, so some record had
-  to gain fields, and private ones have the same effect. The alternative is to add them to
-  `Outcome`, which would change what `apply` returns.
+- **Should an end of the percents go to the nearest percent even if that one doesn't hold?** The
+  ticket "Give starts in percent" asks for the nearest, and also that the charger can be set
+  anywhere in the range. Above a capacity of 100 those can clash. A run that holds from 124 to 805
+  of 1000 would give 12 to 81, but 12 percent runs short and 81 spills, against rules 5 and 8. So
+  just such an end moves one percent inward, which gives 13 to 80. If no whole percent holds, as
+  for 4710 to 4790 of 10,000, the answer is none, though some starts in units hold. The alternative
+  is to round plainly, and tell users that either end may not hold.
 
 ## Rules that must always hold
 1. A summary gives exactly the result of applying its steps one by one, however they were grouped.
@@ -25,6 +27,10 @@
 11. A summary is fixed in size, and joining and repeating take constant time. Margins, the starts
     that hold, endurance and the first breach take no time for each pass, and are never refused for
     large totals.
+12. 0 percent is empty, 100 percent is full, and a higher percent never stands for a lower level.
+13. Every percent in the range to start from stands for a start that holds (rules 5 and 8).
+14. The level of a percent and the percents to start from are worked out exactly and in constant
+    time, for every capacity up to the largest.
 
 ## Other rules
 - Empty is always 0. A change of limit only moves the capacity.
@@ -40,3 +46,9 @@
   hold.
 - A negative reserve or headroom panics before the call begins, so it does that even if the start
   would have been refused.
+- A pattern that takes a summary apart must allow for more fields than it names.
+- A whole percent from 0 to 100 stands for its share of the starting capacity, to the nearest unit,
+  with a half going up. Any other percent is refused, and the refusal gives it.
+- Each end of the percents to start from is the nearest percent to that end of the starts that hold,
+  with a half going up, or the next one inward if that one doesn't hold. There are none if no whole
+  percent holds. With a capacity of 0, they're 0 to 100 if its one start holds.
