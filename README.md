@@ -78,6 +78,9 @@ their runs start with the same capacity, and have the same outcome and margins f
 bench/main.stet, summarizing took at best about 15 ns a step, `apply` 5 ns, `then` 30 ns and
 `repeat` 70 ns.
 
+A summary may gain fields, so a pattern that takes one apart must allow for more than it names. End
+it with `..`, as in `Summary { start_capacity, from_empty, from_full, .. } = summary`.
+
 ## Margins and holding
 Room is the capacity then in force, less the level. The lowest level and the least room are taken at
 the start and after every step. So a shortfall makes the lowest level 0, and a spill or a top-up

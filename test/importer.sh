@@ -30,7 +30,7 @@ END
 
 # Every public function, with any arguments that their types allow.
 cat > src/main.stet <<'END'
-import local/level { Amount, Count, Step, first_breach, summarize, summarize_repeated }
+import local/level { Amount, Count, Step, Summary, first_breach, summarize, summarize_repeated }
 
 must not panic
 must terminate
@@ -47,6 +47,9 @@ pub fn call_everything(
   whole = first.then(summarize_repeated(first.end_capacity(), steps, times))
   Console.print("{whole.apply(start)} {whole.is_safe(start)} {whole == first}")
   Console.print("{whole.margins(start)} {whole.endurance(start, reserve, headroom)}")
+
+  Summary { start_capacity, from_empty, from_full, .. } = whole
+  Console.print("{start_capacity} {from_empty} {from_full}")
 
   if whole.safe_starts() is some(starts) { Console.print("{starts.has(start)}") }
   if whole.starts_without_spill() is some(starts) { Console.print("{starts}") }
