@@ -6,7 +6,7 @@
 
 pub module
 
-part holding, model, proofs/holding, proofs/level, proofs/margins
+part holding, model, percent, proofs/holding, proofs/level, proofs/margins
 
 must not panic
 

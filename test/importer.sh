@@ -42,11 +42,13 @@ pub fn call_everything(
   start: Int,
   reserve: Amount,
   headroom: Amount,
+  percent: Int,
 ) {
   first = summarize(capacity, steps).repeat(times).then_steps(steps)
   whole = first.then(summarize_repeated(first.end_capacity(), steps, times))
   Console.print("{whole.apply(start)} {whole.is_safe(start)} {whole == first}")
   Console.print("{whole.margins(start)} {whole.endurance(start, reserve, headroom)}")
+  Console.print("{whole.level_of_percent(percent)}")
 
   Summary { start_capacity, from_empty, from_full, .. } = whole
   Console.print("{start_capacity} {from_empty} {from_full}")
@@ -61,12 +63,13 @@ pub fn call_everything(
 }
 
 fn main() {
-  call_everything(10, [:add(3)], 2, 0, 1, 1) catch failure { Console.print("{failure}") }
+  call_everything(10, [:add(3)], 2, 0, 1, 1, 50) catch failure { Console.print("{failure}") }
 }
 END
 
 public_name='s/^pub fn ([A-Za-z]+\.)?([a-z0-9_]+).*/\2/p'
-for name in $(sed -En "$public_name" "$package/level.stet" "$package/holding.stet"); do
+for name in $(sed -En "$public_name" "$package/level.stet" "$package/holding.stet" \
+    "$package/percent.stet"); do
   grep -q "[^a-z_]$name(" src/main.stet || { echo "call_everything has to call $name"; exit 1; }
 done
 
