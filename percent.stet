@@ -3,6 +3,9 @@ part of level
 
 pub type Percent = Int where 0 <= it <= 100
 
+// Every whole percent from lowest to highest, including both.
+pub data Percents { lowest: Percent, highest: Percent } where lowest <= highest
+
 pub data PercentOutOfRange { percent: Int }
 
 pub PercentOutOfRange is Shown {
@@ -18,6 +21,32 @@ pub fn Summary.level_of_percent(self, percent: Int) -> Amount fails PercentOutOf
   @level_of(Percent.of(percent) else fail PercentOutOfRange { percent })
 }
 
+// The percents that a charger can be set to, or none if no whole percent holds. Each end is the
+// nearest percent to that end of the starts that hold, or the next one in if that doesn't hold.
+pub fn Summary.percents_that_hold(self, reserve: Amount, headroom: Amount) -> Percents? {
+  claim terminates
+  claim never allocates
+
+  starts = try @starts_that_hold(reserve, headroom)
+  if @start_capacity == 0 { return Percents { lowest: 0, highest: 100 } }
+
+  // The nearest percent can stand for a start just outside those that hold, which could spill or
+  // run short.
+  low = @nearest_percent(starts.lowest)
+  high = @nearest_percent(starts.highest)
+  lowest = if @level_of(low) < starts.lowest { low + 1 } else { low }
+  highest = if @level_of(high) > starts.highest { high - 1 } else { high }
+  if lowest > highest { return none }
+  Percents { lowest, highest }
+}
+
 fn Summary.level_of(self, percent: Percent) -> Amount {
   Int((i128(@start_capacity) * percent + 50) / 100)
+}
+
+// A half goes up.
+fn Summary.nearest_percent(self, level: Amount) -> Percent {
+  proved require @start_capacity > 0, level <= @start_capacity
+
+  Int((i128(level) * 200 + @start_capacity) / (i128(@start_capacity) * 2))
 }

@@ -57,6 +57,7 @@ pub fn call_everything(
   if whole.starts_without_spill() is some(starts) { Console.print("{starts}") }
   if whole.starts_without_shortfall() is some(starts) { Console.print("{starts}") }
   if whole.starts_that_hold(reserve, headroom) is some(starts) { Console.print("{starts}") }
+  if whole.percents_that_hold(reserve, headroom) is some(percents) { Console.print("{percents}") }
   if first_breach(capacity, steps, times, start, reserve, headroom) is some(breach) {
     Console.print("{breach}")
   }

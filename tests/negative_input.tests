@@ -15,6 +15,8 @@ type Entry =
   | count_of_repeats
   | reserve_of_starts
   | headroom_of_starts
+  | reserve_of_percents
+  | headroom_of_percents
   | reserve_of_endurance
   | headroom_of_endurance
   | capacity_to_breach
@@ -34,6 +36,8 @@ fn pass_as(entry: Entry, n: Int) {
     :count_of_repeats => _ = summarize(10, []).repeat(n)
     :reserve_of_starts => _ = summarize(10, []).starts_that_hold(n, 0)
     :headroom_of_starts => _ = summarize(10, []).starts_that_hold(0, n)
+    :reserve_of_percents => _ = summarize(10, []).percents_that_hold(n, 0)
+    :headroom_of_percents => _ = summarize(10, []).percents_that_hold(0, n)
     :reserve_of_endurance => _ = summarize(10, []).endurance(5, n, 0)
     :headroom_of_endurance => _ = summarize(10, []).endurance(5, 0, n)
     :capacity_to_breach => _ = first_breach(n, [], 0, 0, 0, 0)
