@@ -1,5 +1,6 @@
 // Plans a cabin's solar battery, in watt-hours.
-import level { Breach, Endurance, Levels, Margins, Outcome, Step, first_breach, summarize }
+import level { Breach, Endurance, Levels, Margins, Outcome, Percents, Step }
+import level { first_breach, summarize }
 
 const new_capacity = 10_000
 const worn_capacity = 6_000
@@ -12,6 +13,10 @@ const cloudy_day: List<Step> = [:withdraw(1500), :add(4200), :withdraw(3500)]
 
 fn describe_starts(starts: Levels?) -> Text {
   if starts is some(range) { "{range.lowest} to {range.highest} Wh" } else { "none" }
+}
+
+fn describe_percents(percents: Percents?) -> Text {
+  if percents is some(range) { "{range.lowest} to {range.highest} percent" } else { "none" }
 }
 
 fn describe_outcome(outcome: Outcome) -> Text {
@@ -40,6 +45,7 @@ fn main() {
   cloudy = summarize(new_capacity, cloudy_day)
   week = cloudy.repeat(4).then(sunny.repeat(3))
   Console.print("Safe starts for a week: {describe_starts(week.safe_starts())}.")
+  Console.print("Charger settings for a week: {describe_percents(week.percents_that_hold(0, 0))}.")
   Console.print("Safe starts for four weeks: {describe_starts(week.repeat(4).safe_starts())}.")
 
   year = week.repeat(52)
@@ -62,10 +68,12 @@ fn main() {
   Console.print("  First breach: {describe_breach(blackout)}.")
 
   starts = week.starts_that_hold(reserve, headroom)
+  percents = week.percents_that_hold(reserve, headroom)
   endurance = week.endurance(5000, reserve, headroom)
   breach = first_breach(new_capacity, week_steps, 52, 5000, reserve, headroom)
   Console.print("With a reserve of {reserve} Wh and a headroom of {headroom}:")
   Console.print("  Starts that hold for a week: {describe_starts(starts)}.")
+  Console.print("  Charger settings for a week: {describe_percents(percents)}.")
   Console.print("  From 5000 Wh, it holds {describe_endurance(endurance)}.")
   Console.print("  First breach: {describe_breach(breach)}.")
 }
