@@ -201,3 +201,39 @@ pub spec fn Breach.reports(self, ledger: Ledger) -> Bool {
     and @spilled == ledger.spilled
     and @shortfall == ledger.shortfall
 }
+
+// The level that a percent stands for. It's less than half a unit below the exact share, or at most
+// half a unit above.
+pub spec fn share(capacity: Int, percent: Int) -> Int {
+  claim -50 < result * 100 - capacity * percent <= 50
+
+  (capacity * percent + 50).floor_div(100)
+}
+
+// Likewise, this percent is less than a half below the level's exact one, or at most a half above.
+pub spec fn is_nearest_percent(capacity: Int, level: Int, percent: Int) -> Bool {
+  -capacity < 2 * (capacity * percent - level * 100) <= capacity
+}
+
+pub spec fn includes_percent(percents: Percents?, percent: Int) -> Bool {
+  percents is some(range) and range.lowest <= percent <= range.highest
+}
+
+// Whether this percent is in the range, or stands for the same start as one of its ends.
+pub spec fn Percents.covers(self, capacity: Int, percent: Int) -> Bool {
+  includes_percent(self, percent)
+    or share(capacity, percent) == share(capacity, @lowest)
+    or share(capacity, percent) == share(capacity, @highest)
+}
+
+// Whether each end is the nearest percent to that end of the starts, or else the next one in from a
+// nearest percent that stands for none of them.
+pub spec fn Percents.rounds(self, capacity: Int, starts: Levels) -> Bool {
+  every nearest in 0..=100 {
+    inward = if includes(starts, share(capacity, nearest)) { 0 } else { 1 }
+    (if is_nearest_percent(capacity, starts.lowest, nearest) { @lowest == nearest + inward })
+      and (if is_nearest_percent(capacity, starts.highest, nearest) {
+        @highest == nearest - inward
+      })
+  }
+}

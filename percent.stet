@@ -17,6 +17,14 @@ pub PercentOutOfRange is Shown {
 pub fn Summary.level_of_percent(self, percent: Int) -> Amount fails PercentOutOfRange {
   claim terminates
   claim never allocates
+  claim if 0 <= percent <= 100 {
+    succeeds and result == share(@start_capacity, percent)
+  } else {
+    fails PercentOutOfRange(refusal) and refusal.percent == percent
+  }
+
+  claim if succeeds and percent == 0 { result == 0 }
+  claim if succeeds and percent == 100 { result == @start_capacity }
 
   @level_of(Percent.of(percent) else fail PercentOutOfRange { percent })
 }
@@ -26,6 +34,34 @@ pub fn Summary.level_of_percent(self, percent: Int) -> Amount fails PercentOutOf
 pub fn Summary.percents_that_hold(self, reserve: Amount, headroom: Amount) -> Percents? {
   claim terminates
   claim never allocates
+
+  // The charger can be set anywhere in the range.
+  claim every steps: [Step] {
+    every percent in 0..=100 {
+      if @describes(steps) and includes_percent(result, percent) {
+        holds(@start_capacity, share(@start_capacity, percent), steps, reserve, headroom)
+      }
+    }
+  }
+
+  // A percent that holds is only left out if an end of the range stands for the same start.
+  claim every steps: [Step] {
+    every percent in 0..=100 {
+      if @describes(steps)
+          and holds(@start_capacity, share(@start_capacity, percent), steps, reserve, headroom) {
+        result is some(range) and range.covers(@start_capacity, percent)
+      }
+    }
+  }
+
+  // Each end is the nearest percent, or the next one in if the nearest doesn't hold.
+  claim if result is some(range) and @starts_that_hold(reserve, headroom) is some(levels) {
+    if @start_capacity == 0 {
+      range.lowest == 0 and range.highest == 100
+    } else {
+      range.rounds(@start_capacity, levels)
+    }
+  }
 
   starts = try @starts_that_hold(reserve, headroom)
   if @start_capacity == 0 { return Percents { lowest: 0, highest: 100 } }
@@ -41,12 +77,16 @@ pub fn Summary.percents_that_hold(self, reserve: Amount, headroom: Amount) -> Pe
 }
 
 fn Summary.level_of(self, percent: Percent) -> Amount {
+  claim result == share(@start_capacity, percent)
+
   Int((i128(@start_capacity) * percent + 50) / 100)
 }
 
 // A half goes up.
 fn Summary.nearest_percent(self, level: Amount) -> Percent {
   proved require @start_capacity > 0, level <= @start_capacity
+
+  claim is_nearest_percent(@start_capacity, level, result)
 
   Int((i128(level) * 200 + @start_capacity) / (i128(@start_capacity) * 2))
 }

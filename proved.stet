@@ -1,7 +1,7 @@
 // Laws about several calls, made as a user would make them. This file is only here for its proofs,
 // and the package's users can't import it.
 import ./level {
-  Amount, Ledger, Step, Summary, closest, holds, is_safe_start, one_by_one, summarize,
+  Amount, Ledger, Percent, Step, Summary, closest, holds, is_safe_start, one_by_one, summarize,
 }
 
 part proofs/tank
@@ -119,6 +119,41 @@ pub fn is_said_to_hold(
   }
 
   summary.starts_that_hold(reserve, headroom) is some(starts) and starts.has(start)
+}
+
+// Turning the charger up never leaves less in the battery.
+pub fn higher_percent_is_no_lower(summary: Summary, lower: Percent, higher: Percent) -> Bool {
+  require lower <= higher
+
+  claim succeeds and result
+
+  summary.level_of_percent(lower) <= summary.level_of_percent(higher)
+}
+
+// Someone who sets the charger anywhere in the range, and starts at the level that they're given
+// for it, finds that each step fits and never loses the reserve or the headroom.
+pub fn start_at_percent(
+  summary: Summary,
+  percent: Int,
+  steps: [Step],
+  reserve: Amount,
+  headroom: Amount,
+) -> Amount? {
+  proved require summary.describes(steps)
+
+  spec capacity = summary.start_capacity
+
+  claim succeeds
+  claim if succeeds and result is some(start) {
+    every_step_fits(capacity, start, steps)
+      and stays_clear(capacity, start, steps, reserve, headroom)
+  }
+
+  percents = try summary.percents_that_hold(reserve, headroom)
+  if not (percents.lowest <= percent <= percents.highest) { return none }
+  start = summary.level_of_percent(percent)
+  prove is_said_to_hold(summary, start, steps, reserve, headroom)
+  start
 }
 
 spec fn stays_clear(capacity: Int, start: Int, steps: [Step], reserve: Int, headroom: Int) -> Bool {
