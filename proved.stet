@@ -53,6 +53,7 @@ pub fn are_equal(a: Summary, b: Summary, a_steps: [Step], b_steps: [Step]) -> Bo
       closest(capacity, start, a_steps) == closest(capacity, start, b_steps)
     }
   } by {
+    // Equal summaries give equal margins, and each of those is its own run's.
     prove if a.margins(start) returns margins {
       margins.gaps() == closest(capacity, start, a_steps)
     }
