@@ -70,6 +70,8 @@ and levels, and ask whether the run [holds](#margins-and-holding).
 | `summary.starts_that_hold(reserve, headroom)` | The `lowest` and `highest` start from which the run holds, or none. |
 | `summary.endurance(start, reserve, headroom)` | How many whole passes in a row hold: `:passes(n)` or `:forever`. |
 | `first_breach(capacity, steps, times, start, reserve, headroom)` | The `Breach` at which that many passes first stop holding, or none. |
+| `summary.level_of_percent(percent)` | The start that a whole [percent](#percents) stands for. |
+| `summary.percents_that_hold(reserve, headroom)` | `Percents`, with the `lowest` and `highest` whole percent to start from, or none. |
 | `summary.start_capacity`, `summary.end_capacity()` | The capacity before and after the run. |
 
 A summary keeps only its starting capacity, the outcomes `from_empty` and `from_full`, and the
@@ -98,9 +100,28 @@ even if there are no steps or passes.
 None of these four calls is refused for large totals, or takes time for each pass. `first_breach`
 goes through its list of steps at most four times.
 
+## Percents
+A whole percent from 0 to 100 stands for its share of the starting capacity, to the nearest unit,
+with a half going up. A change of limit during the run doesn't alter that.
+
+`percents_that_hold` gives a range in which a charger or a fill valve can be set anywhere. Its
+reserve and headroom are in units. Each end of the starts that hold goes to the nearest percent,
+with a half going up. If that percent stands for a start that doesn't hold, the end is the next one
+inward. If no whole percent holds, the answer is none, and `starts_that_hold` says whether any start
+in units does. With a capacity of 0, the range is 0 to 100 if its one start holds.
+
+| Capacity | Starts that hold | Percents | Why |
+|-|-|-|-|
+| 13,500 | 4000 to 11,500 | 30 to 85 | Those are the nearest, and they hold. |
+| 1000 | 124 to 805 | 13 to 80 | The nearest are 12 and 81, but 120 and 810 don't hold. |
+| 10,000 | 4710 to 4790 | none | Neither 4700 nor 4800 holds. |
+
+Both calls take constant time, and neither is refused for a large capacity.
+
 ## Failures
 - `StartOutOfRange`: `apply`, `margins`, `endurance` or `first_breach` was given a start below 0 or
   above the starting capacity. This comes before any other failure.
+- `PercentOutOfRange`: `level_of_percent` was given a percent below 0 or above 100.
 - `CapacityMismatch`: `then` or `repeat` would start a run with a capacity that it wasn't summarized
   for. `then_steps` and `summarize_repeated` take the steps themselves, so they never fail this way.
   To repeat a run that changes the capacity and is too long to list, build it as `first`, and again
@@ -130,10 +151,15 @@ applying steps one by one means, and it's proved to agree with a tank that moves
   least that count, or forever.
 - There's no first breach exactly when all the passes hold. Otherwise the run holds up to the step
   that's named and no further, and the breach has the numbers that the steps give one by one.
+- For every capacity, a percent stands for exactly the level described above. 0 percent is empty,
+  100 percent is full, and a higher percent never stands for a lower level.
+- Every percent in the range to start from holds, and its ends are exactly as described above.
+  There's no range exactly when no whole percent holds. One that holds is only left out if an end of
+  the range stands for the same start, as several percents do in a small tank.
 - Two summaries are `==` exactly as described above, and `end_capacity()` is the capacity that the
   run ends with from every start.
-- Each failure happens exactly in the case that's listed above, with the start and the capacities at
-  fault in its fields.
+- Each failure happens exactly in the case that's listed above, with the start, the percent or the
+  capacities at fault in its fields.
 - Nothing inside the package panics, and every call comes to an end. test/importer.sh proves both
   again in a program that adds the package, and says `must not panic` and `must terminate`.
 
