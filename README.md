@@ -149,15 +149,19 @@ applying steps one by one means, and it's proved to agree with a tank that moves
   are there at the start and after each step. With neither, those are the safe starts.
 - For every count from 1 to the largest Int, that many passes hold exactly when the endurance is at
   least that count, or forever.
-- There's no first breach exactly when all the passes hold. Otherwise the run holds up to the step
-  that's named and no further, and the breach has the numbers that the steps give one by one.
-- For every capacity, a percent stands for exactly the level described above. 0 percent is empty,
-  100 percent is full, and a higher percent never stands for a lower level.
-- Every percent in the range to start from holds, and its ends are exactly as described above.
-  There's no range exactly when no whole percent holds. One that holds is only left out if an end of
-  the range stands for the same start, as several percents do in a small tank.
-- Two summaries are `==` exactly as described above, and `end_capacity()` is the capacity that the
-  run ends with from every start.
+- `first_breach` gives none exactly when all the passes hold. Otherwise it names the first step that
+  doesn't hold, or the start if that doesn't. Its numbers are those that the steps give one by one.
+- For every capacity, a percent stands for its share to the nearest unit, with a half going up.
+  0 percent is empty, 100 percent is full, and a higher percent never stands for a lower level.
+- Every percent that `percents_that_hold` gives stands for a start that holds. This assumes that the
+  charger rounds as `level_of_percent` does. One that rounds another way can miss by a unit.
+- `percents_that_hold` gives none exactly when no whole percent holds. Otherwise its ends are
+  exactly as [Percents](#percents) says. It only leaves out a percent that holds if that stands for
+  the same start as one of the ends. In a tank of 10 that holds from 3 to 5, the range is 30 to 50,
+  though 25 percent also stands for 3.
+- Two summaries are `==` exactly when they start with the same capacity, and have the same outcome
+  and margins from every start.
+- `end_capacity()` is the capacity that the run ends with from every start.
 - Each failure happens exactly in the case that's listed above, with the start, the percent or the
   capacities at fault in its fields.
 - Nothing inside the package panics, and every call comes to an end. test/importer.sh proves both
