@@ -1,6 +1,6 @@
 #!/bin/sh
-# Copies README.md's recipe for repeating a run that changes the capacity into a new program, just
-# as it's written there, and checks it.
+# Copies README.md's recipe for repeating a run that changes the capacity just as it's written there.
+# It's proved for every count, and then run in a new program that adds the package.
 set -eu
 
 package=$PWD
@@ -13,6 +13,40 @@ recipe=$(grep -o '`[^`]*later\.repeat([^`]*`' README.md | tr -d '`')
   exit 1
 }
 
+# The proof goes in a copy of the package, since it needs lemmas that an importer can't use.
+mkdir "$work/level"
+cp -R ./*.stet proofs "$work/level"
+cd "$work/level"
+
+cat >> level.stet <<END
+
+pub fn recipe(first: Summary, later: Summary, times: Count, steps: [Step]) -> Summary
+    fails CapacityMismatch | TotalTooLarge {
+  proved require first.describes(steps), later.describes(steps), first.leads_into(later)
+
+  spec capacity = first.start_capacity
+  spec later_steps = repeated(steps, times - 1)
+
+  claim never panics
+  claim succeeds or fails TotalTooLarge
+  claim if succeeds {
+    result.start_capacity == capacity and result.describes(repeated(steps, times))
+  } else {
+    overflows(capacity, repeated(steps, times)) or overflows(later.start_capacity, later_steps)
+  }
+
+  proof capacity_settles(capacity, later.start_capacity, steps)
+  proof if times >= 1 and later.repeat(times - 1) returns rest {
+    first_pass_splits_off(steps, times - 1)
+    summaries_join(first, rest, steps, later_steps)
+  }
+
+  $recipe
+}
+END
+
+stet prove --thorough level.stet recipe
+
 stet new "$work/planner" tool empty
 cd "$work/planner"
 stet add "$package" local/level
@@ -20,13 +54,12 @@ stet add "$package" local/level
 cat > src/main.stet <<END
 import local/level { Amount, Count, Step, Summary, summarize }
 
-fn recipe(first: Summary, later: Summary, times: Count) -> Summary {
-  $recipe
-}
+must not panic
 
 pub fn follow_recipe(capacity: Amount, steps: [Step], times: Count) -> Summary {
   first = summarize(capacity, steps)
-  recipe(first, summarize(first.end_capacity(), steps), times)
+  later = summarize(first.end_capacity(), steps)
+  $recipe
 }
 
 fn main() { _ = follow_recipe(100, [:set_capacity(80)], 3) }
@@ -70,4 +103,5 @@ test "later passes top up to the larger capacity" {
 }
 END
 
+stet prove
 stet test
