@@ -11,7 +11,9 @@
 
 ## Rules that must always hold
 1. A summary gives exactly the result of applying its steps one by one, however they were grouped.
-2. Repeating a run gives exactly the result of writing it out that many times.
+2. Repeating a run gives exactly the result of writing it out that many times. So does README.md's
+   recipe for a run that changes the capacity, for every count from 0 up, unless a total is refused
+   as too large.
 3. The start plus everything offered, less everything actually removed or spilled, equals the end.
 4. The level is never below empty or above the capacity, and no total is negative.
 5. A start is called safe only if nothing spills or runs short, and no such start is left out.

@@ -125,7 +125,8 @@ Both calls take constant time, and neither is refused for a large capacity.
 - `CapacityMismatch`: `then` or `repeat` would start a run with a capacity that it wasn't summarized
   for. `then_steps` and `summarize_repeated` take the steps themselves, so they never fail this way.
   To repeat a run that changes the capacity and is too long to list, build it as `first`, and again
-  as `later` for `first.end_capacity()`. Then write `first.then(later.repeat(times - 1))`.
+  as `later` for `first.end_capacity()`. Then, for any count from 0 up, write
+  `if times == 0 { first.repeat(0) } else { first.then(later.repeat(times - 1)) }`.
   `endurance` fails this way for any run that ends with another capacity. `first_breach` doesn't.
 - `TotalTooLarge`: from some start, a total would pass 2^127 - 1. Totals are `i128`s. Each summary
   is judged by all of its own starts, even those that an earlier run would never leave it at.
@@ -139,6 +140,9 @@ applying steps one by one means, and it's proved to agree with a tank that moves
 (proofs/tank.stet).
 - A summary gives exactly the result of applying its steps one by one, however they were grouped.
 - Repeating a run gives exactly the result of writing it out that many times.
+- So does the recipe under [Failures](#failures), which never panics. It's only refused if the whole
+  run, or its passes after the first, has a total that's too large. test/recipe.sh proves the line
+  as it's written there.
 - The start plus everything offered, less everything actually removed or spilled, equals the end.
   The end is between empty and full, and no total is negative.
 - A start is called safe exactly when nothing spills or runs short, and likewise for each of the two
