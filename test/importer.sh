@@ -1,6 +1,7 @@
 #!/bin/sh
 # Adds the package to a new program, as a user would. A program that says `must not panic` has to
 # prove the package's guards again, and that can fail even though they're proved in this folder.
+# It adds this folder, or else the release in the folder that it's given.
 set -eu
 
 package=$PWD
@@ -9,7 +10,12 @@ trap 'rm -rf "$work"' EXIT
 
 stet new "$work/importer" tool empty
 cd "$work/importer"
-stet add "$package" local/level
+if [ $# = 0 ]; then
+  stet add "$package" local/level
+else
+  echo "source local $1" >> package.stet
+  stet add local/level
+fi
 
 # The README's example, with that line added.
 awk '
