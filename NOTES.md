@@ -33,6 +33,8 @@
 13. Every percent in the range to start from stands for a start that holds (rules 5 and 8).
 14. The level of a percent and the percents to start from are worked out exactly and in constant
     time, for every capacity up to the largest.
+15. Publishing prints no error, and programs that trust the release assume its claims. A program
+    that says `must not panic` can use the package, whether or not it trusts it.
 
 ## Other rules
 - Empty is always 0. A change of limit only moves the capacity.

@@ -171,6 +171,10 @@ applying steps one by one means, and it's proved to agree with a tank that moves
 - Nothing inside the package panics, and every call comes to an end. test/importer.sh proves both
   again in a program that adds the package, and says `must not panic` and `must terminate`.
 
+A release from `stet publish` comes with these proofs, apart from the recipe's. A program that marks
+the package `trusted` in its package.stet assumes its claims, and any other proves those that it
+relies on. test/release.sh publishes the package and tries both.
+
 The compiler also checks that making a summary, asking it anything or finding a first breach
 allocates no memory. It does that for this folder's build, and not for your program or for
 JavaScript.

@@ -1,29 +1,6 @@
 // Why two outcomes are enough to describe a run, to join it to another and to repeat it.
 part of level
 
-// What holds between a run's outcomes from empty and from full. A higher start never ends lower,
-// runs shorter, is offered more or spills less.
-spec fn are_extremes(capacity: Int, empty: Ledger, full: Ledger) -> Bool {
-  covering = empty.shortfall - full.shortfall
-  replacing = empty.offered - full.offered
-  lasting = full.level - empty.level
-  drained = full.removed - empty.removed - covering
-  spilling = full.spilled - empty.spilled
-
-  // Only a top-up or a reset replaces or drains units, and after one every start is at one level.
-  is_coherent = lasting == 0 or (replacing == 0 and drained == 0)
-
-  empty.accounts_for(0)
-    and full.accounts_for(capacity)
-    and empty.capacity == full.capacity
-    and covering >= 0
-    and replacing >= 0
-    and lasting >= 0
-    and drained >= 0
-    and spilling >= 0
-    and is_coherent
-}
-
 // The outcome from any start, given those from empty and from full.
 spec fn between(capacity: Int, empty: Ledger, full: Ledger, start: Int) -> Ledger {
   covering = min(start, empty.shortfall - full.shortfall)
@@ -104,12 +81,6 @@ proof fn runs_join(capacity: Int, start: Int, first: [Step], second: [Step]) {
   if second.size > 0 { runs_join(capacity, start, first, second[..second.size - 1]) }
 }
 
-// A `proved require` uses this, and not end_capacity(). One that calls running code keeps an
-// importer from proving `must not panic`.
-spec fn Summary.leads_into(self, next: Summary) -> Bool {
-  @from_empty.capacity == next.start_capacity
-}
-
 spec fn Ledger.through(self, next: Summary) -> Ledger { @followed_by(next.ledger_from(@level)) }
 
 proof fn summaries_join(summary: Summary, next: Summary, first: [Step], second: [Step]) {
@@ -161,11 +132,6 @@ proof fn overflow_spreads(capacity: Int, first: [Step], second: [Step]) {
   claim if overflows(capacity, first) { overflows(capacity, first + second) }
 }
 
-// Whether the run can follow itself, and can end at this level.
-spec fn Summary.can_cycle_from(self, start: Int) -> Bool {
-  @leads_into(self) and @from_empty.level <= start <= @from_full.level
-}
-
 // The closed form of `count` passes.
 spec fn Summary.cycled(self, start: Int, count: Int) -> Ledger {
   steady_start = if @from_empty.level == @from_full.level {
@@ -213,12 +179,6 @@ proof fn cycles_match_steps(pass: Summary, start: Int, count: Int, steps: [Step]
 
 spec fn Ledger.through_passes(self, pass: Summary, count: Int) -> Ledger {
   @followed_by(pass.cycled(@level, count))
-}
-
-spec fn Summary.leads_into_cycle(self, pass: Summary) -> Bool {
-  @leads_into(pass)
-    and pass.can_cycle_from(@from_empty.level)
-    and pass.can_cycle_from(@from_full.level)
 }
 
 proof fn passes_join(summary: Summary, pass: Summary, count: Int, first: [Step], steps: [Step]) {
