@@ -1,13 +1,7 @@
 # Notes
 
 ## Open questions about the spec
-- **Should an end of the percents go to the nearest percent even if that one doesn't hold?** The
-  ticket "Give starts in percent" asks for the nearest, and also that the charger can be set
-  anywhere in the range. Above a capacity of 100 those can clash. A run that holds from 124 to 805
-  of 1000 would give 12 to 81, but 12 percent runs short and 81 spills, against rules 5 and 8. So
-  just such an end moves one percent inward, which gives 13 to 80. If no whole percent holds, as
-  for 4710 to 4790 of 10,000, the answer is none, though some starts in units hold. The alternative
-  is to round plainly, and tell users that either end may not hold.
+None.
 
 ## Rules that must always hold
 1. A summary gives exactly the result of applying its steps one by one, however they were grouped.
