@@ -135,9 +135,9 @@ Amounts, capacities, reserves, headrooms and counts can be any Int from 0 up. A 
 at your call, so read outside input with `Amount.of(n)` or `Count.of(n)`, which return none for it.
 
 ## What's proved
-These hold for all steps, starts and counts, apart from the failures above. model.stet says what
-applying steps one by one means, and it's proved to agree with a tank that moves one unit at a time
-(proofs/tank.stet).
+These hold for all steps, starts and counts, apart from the failures above and the
+[longest runs](#whats-only-tested). model.stet says what applying steps one by one means, and it's
+proved to agree with a tank that moves one unit at a time (proofs/tank.stet).
 - A summary gives exactly the result of applying its steps one by one, however they were grouped.
 - Repeating a run gives exactly the result of writing it out that many times.
 - So does the recipe under [Failures](#failures), which never panics. It's only refused if the whole
@@ -193,6 +193,9 @@ tests/negative_input.tests tries each way of passing one.
   tests/unit_by_unit.tests tries every start of small tanks. tests/large_amounts.tests tries chosen
   starts, with amounts and counts up to the largest Int and totals on both sides of the limit.
   Both compare margins too, and tests/holding.tests replays each step to see what holds.
+- Calls on a summary whose run already has more than 2^48 steps, as after a large repeat. Claims
+  about a summary that's passed in, such as the recipe's `first` and `later`, cover the runs that a
+  list could hold. Repeating one of those is proved for every count.
 - That repeating, endurance and the first breach don't take time for each pass. The tests use counts
   up to the largest Int.
 - The messages of failures, and the demo.
