@@ -1,6 +1,6 @@
 #!/bin/sh
-# Copies README.md's recipe for repeating a run that changes the capacity just as it's written there.
-# It's proved for every count, and then run in a new program that adds the package.
+# Copies README.md's recipe for repeating a run that changes the capacity just as it's written
+# there. It's proved for every count, and then run in a new program that adds the package.
 set -eu
 
 package=$PWD
