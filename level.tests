@@ -69,6 +69,16 @@ test "a run that was summarized for another capacity is refused" {
   expect "{mismatch}" == "a run ends with a capacity of 6, but the next starts with 10"
 }
 
+test "a larger capacity is refused too, even by a run of no steps" {
+  growing = summarize(10, [:set_capacity(20)])
+  expect growing.then(summarize(10, [])) fails CapacityMismatch {
+    ends_with: 20,
+    next_starts_with: 10,
+  }
+
+  expect growing.repeat(2) fails CapacityMismatch { ends_with: 20, next_starts_with: 10 }
+}
+
 test "grouping makes no difference" (
   capacity: Amount,
   a: List<Step>,
@@ -165,6 +175,20 @@ test "the largest total is exact, and one unit more is refused" {
   expect "{TotalTooLarge {}}" == "a total would be more than 2^127 - 1 units"
 }
 
+test "a grouping is refused if a part of it is too large from one of its own starts" {
+  most = summarize(largest, [:withdraw(largest)]).repeat(largest).repeat(2)
+  more = summarize(largest, [:withdraw(largest)]).repeat(4)
+  last = summarize(largest, [:withdraw(2)])
+  expect most.then(more).then(last) fails TotalTooLarge {}
+  expect summarize(largest, [:top_up]).then(most).then(more).then(last).apply(0) == Outcome {
+    capacity: largest,
+    level: 0,
+    offered: largest,
+    removed: largest,
+    shortfall: 170_141_183_460_469_231_722_463_931_679_029_329_921,
+  }
+}
+
 // This calls the helper, since a repeat would first be refused for what's offered.
 test "what further passes remove is exact up to the largest total, and then refused" {
   // A pass withdraws 2^65 units and puts back all but one, so these passes ask for 2^127.
@@ -254,6 +278,29 @@ test "runs with the same outcomes and different margins aren't equal" {
   expect deep != shallow
 }
 
+test "a run can pass through a capacity of 0" {
+  run = summarize(10, [:set_capacity(0), :add(3), :top_up, :set_capacity(5), :reset(7)])
+  expect run.apply(6) == Outcome { capacity: 5, level: 5, offered: 10, spilled: 11 }
+  expect run.margins(6) == Margins { lowest_level: 0, least_room: 0 }
+  expect run.starts_without_spill() is none
+  expect run.starts_without_shortfall() == Levels { lowest: 0, highest: 10 }
+}
+
+test "a long repeat can be followed by a step, and repeated again" {
+  filling = summarize(1000, [:add(3), :withdraw(2)]).repeat(1_000_000_000_000_000_000)
+  run = filling.then_steps([:withdraw(500)]).repeat(3)
+  expect run.apply(100) == Outcome {
+    capacity: 1000,
+    level: 498,
+    offered: 9_000_000_000_000_000_000,
+    removed: 6_000_000_000_000_001_500,
+    spilled: 2_999_999_999_999_998_102,
+  }
+
+  expect run.margins(100) == Margins { lowest_level: 100, least_room: 0 }
+  expect run.margins(900) == Margins { lowest_level: 498, least_room: 0 }
+}
+
 test "a reserve and a headroom narrow the starts that hold" {
   week = summarize(100, day_steps).repeat(7)
   expect week.starts_that_hold(reserve: 0, headroom: 0) == Levels { lowest: 60, highest: 80 }
@@ -334,6 +381,37 @@ test "a later pass can breach the capacity that the first one left" {
   // The first pass ends at 10, and each later one at 20.
   expect first_breach(10, [:add(1), :top_up, :set_capacity(20)], 5, 0, 0, 0)
     == Breach { pass: 3, step: 1, level: 20, capacity: 20, spilled: 1 }
+}
+
+test "a change of limit or a reset can be the breach" {
+  shrinking: List<Step> = [:withdraw(10), :set_capacity(40)]
+  expect first_breach(100, shrinking, times: 1, start: 60, reserve: 0, headroom: 0)
+    == Breach { pass: 1, step: 2, level: 40, capacity: 40, spilled: 10 }
+  expect first_breach(100, shrinking, times: 1, start: 48, reserve: 0, headroom: 5)
+    == Breach { pass: 1, step: 2, level: 38, capacity: 40 }
+  expect first_breach(100, [:reset(130)], times: 1, start: 60, reserve: 0, headroom: 0)
+    == Breach { pass: 1, step: 1, level: 100, capacity: 100, spilled: 30 }
+}
+
+test "a top-up never holds with any headroom" {
+  steps: List<Step> = [:withdraw(10), :top_up]
+  refill = summarize(100, steps)
+  expect refill.starts_that_hold(reserve: 0, headroom: 0) == Levels { lowest: 10, highest: 100 }
+  expect refill.starts_that_hold(reserve: 0, headroom: 1) is none
+  expect refill.percents_that_hold(reserve: 0, headroom: 1) is none
+  expect first_breach(100, steps, times: 5, start: 50, reserve: 0, headroom: 1)
+    == Breach { pass: 1, step: 2, level: 100, capacity: 100 }
+}
+
+test "a limit that's only lower within a pass ends the endurance" {
+  steps: List<Step> = [:set_capacity(60), :add(4), :set_capacity(100)]
+  pass = summarize(100, steps)
+  expect pass.endurance(40, reserve: 0, headroom: 0) == :passes(5)
+  expect first_breach(100, steps, times: 10, start: 40, reserve: 0, headroom: 0)
+    == Breach { pass: 6, step: 2, level: 60, capacity: 60, spilled: 4 }
+  expect pass.endurance(40, reserve: 0, headroom: 5) == :passes(3)
+  expect first_breach(100, steps, times: 10, start: 40, reserve: 0, headroom: 5)
+    == Breach { pass: 4, step: 2, level: 56, capacity: 60 }
 }
 
 test "a distant breach is found at once" {

@@ -108,6 +108,13 @@ test "starts that hold only between two percents give none" {
   expect idle.percents_that_hold(4710, 5200) == Percents { lowest: 48, highest: 48 }
 }
 
+test "a small tank's range leaves out percents that stand for the same start as an end" {
+  day = summarize(10, [:withdraw(3), :add(8)])
+  expect day.starts_that_hold(0, 0) == Levels { lowest: 3, highest: 5 }
+  expect day.percents_that_hold(0, 0) == Percents { lowest: 30, highest: 50 }
+  expect day.level_of_percent(25) == 3 and day.level_of_percent(54) == 5
+}
+
 // Tries every percent. The last of those that are nearest is the one that a half goes up to.
 fn search_for_nearest(capacity: Amount, level: Amount) -> Int {
   var nearest = 0, least_distance = i128.max_value()
