@@ -168,7 +168,7 @@ proved to agree with a tank that moves one unit at a time (proofs/tank.stet).
 - `end_capacity()` is the capacity that the run ends with from every start.
 - Each failure happens exactly in the case that's listed above, with the start, the percent or the
   capacities at fault in its fields.
-- Nothing inside the package panics, and every call comes to an end. test/importer.sh proves both
+- Nothing inside the package panics, and every call comes to an end. test/every_call.sh proves both
   again in a program that adds the package, and says `must not panic` and `must terminate`.
 
 A release from `stet publish` comes with these proofs, apart from the recipe's. A program that marks
