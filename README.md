@@ -141,8 +141,8 @@ proved to agree with a tank that moves one unit at a time (proofs/tank.stet).
 - A summary gives exactly the result of applying its steps one by one, however they were grouped.
 - Repeating a run gives exactly the result of writing it out that many times.
 - So does the recipe under [Failures](#failures), which never panics. It's only refused if the whole
-  run, or its passes after the first, has a total that's too large. test/recipe.sh proves the line
-  as it's written there.
+  run, or its passes after the first, has a total that's too large. proved.stet proves the line,
+  and test/recipe.sh checks that it's the one that's written there.
 - The start plus everything offered, less everything actually removed or spilled, equals the end.
   The end is between empty and full, and no total is negative.
 - A start is called safe exactly when nothing spills or runs short, and likewise for each of the two

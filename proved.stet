@@ -1,7 +1,9 @@
 // Laws about several calls, made as a user would make them. This file is only here for its proofs,
 // and the package's users can't import it.
 import ./level {
-  Amount, Ledger, Percent, Step, Summary, closest, holds, is_safe_start, one_by_one, summarize,
+  Amount, CapacityMismatch, Count, Ledger, Percent, Step, Summary, TotalTooLarge, capacity_settles,
+  closest, holds, is_safe_start, one_by_one, overflows, repeated, repeats_split, summaries_join,
+  summarize,
 }
 
 part proofs/tank
@@ -17,6 +19,33 @@ pub fn any_split_gives_the_same_summary(capacity: Amount, steps: [Step], at: Int
   first = summarize(capacity, steps[..at])
   second = summarize(first.end_capacity(), steps[at..])
   first.then(second) == whole
+}
+
+// README.md's recipe for repeating a run that changes the capacity gives the run written out, for
+// every count. test/recipe.sh checks that the last line is the one that's written there.
+pub fn repeat_by_recipe(first: Summary, later: Summary, times: Count, steps: [Step]) -> Summary
+    fails CapacityMismatch | TotalTooLarge {
+  proved require first.describes(steps), later.describes(steps)
+  proved require later.start_capacity == first.from_empty.capacity
+
+  spec capacity = first.start_capacity
+  spec later_steps = repeated(steps, times - 1)
+
+  claim never panics
+  claim succeeds or fails TotalTooLarge
+  claim if succeeds {
+    result.start_capacity == capacity and result.describes(repeated(steps, times))
+  } else {
+    overflows(capacity, repeated(steps, times)) or overflows(later.start_capacity, later_steps)
+  }
+
+  proof capacity_settles(capacity, later.start_capacity, steps)
+  proof if times >= 1 and later.repeat(times - 1) returns rest {
+    repeats_split(steps, 1, times - 1)
+    summaries_join(first, rest, steps, later_steps)
+  }
+
+  if times == 0 { first.repeat(0) } else { first.then(later.repeat(times - 1)) }
 }
 
 // `==` compares what two runs do, whatever steps they take to do it.

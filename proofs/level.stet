@@ -1,4 +1,6 @@
 // Why two outcomes are enough to describe a run, to join it to another and to repeat it.
+//
+// The lemmas that are `internal` are also used by proved.stet, to prove README.md's recipe.
 part of level
 
 // The outcome from any start, given those from empty and from full.
@@ -83,7 +85,7 @@ proof fn runs_join(capacity: Int, start: Int, first: [Step], second: [Step]) {
 
 spec fn Ledger.through(self, next: Summary) -> Ledger { @followed_by(next.ledger_from(@level)) }
 
-proof fn summaries_join(summary: Summary, next: Summary, first: [Step], second: [Step]) {
+internal proof fn summaries_join(summary: Summary, next: Summary, first: [Step], second: [Step]) {
   require summary.describes(first), next.describes(second)
   require summary.leads_into(next)
 
@@ -109,7 +111,7 @@ proof fn summaries_join(summary: Summary, next: Summary, first: [Step], second: 
   margins_match_steps(next, summary.from_full.level, second)  // As from empty.
 }
 
-proof fn repeats_split(steps: [Step], a: Int, b: Int) {
+internal proof fn repeats_split(steps: [Step], a: Int, b: Int) {
   require a >= 0, b >= 0
 
   claim repeated(steps, a) + repeated(steps, b) == repeated(steps, a + b)
@@ -118,7 +120,7 @@ proof fn repeats_split(steps: [Step], a: Int, b: Int) {
 }
 
 // A run either leaves the capacity alone, or always ends with the same one.
-proof fn capacity_settles(a: Int, b: Int, steps: [Step]) {
+internal proof fn capacity_settles(a: Int, b: Int, steps: [Step]) {
   spec after_a = one_by_one(a, 0, steps).capacity
   spec after_b = one_by_one(b, 0, steps).capacity
 
