@@ -159,20 +159,6 @@ fn Summary.endurance_from(self, start: Amount, reserve: Amount, headroom: Amount
   :passes(1 + more)
 }
 
-// The level that `count` passes end at.
-fn Summary.level_after(self, start: Amount, count: Count) -> Amount {
-  proved require start <= @start_capacity
-
-  claim if count == 0
-      or (@holds_from(start, 0, 0)
-        and @from_empty.level <= @carried(start, count) <= @from_full.level) {
-    result == @carried(start, count)
-  }
-
-  if count == 0 { return start }
-  @nearest_end(@outcome_from(start).level + i128(@drift()) * (count - 1))
-}
-
 // Applies the steps of one pass, from a start that holds, until one of them doesn't.
 fn breach_in_pass(
   capacity: Amount,

@@ -3,10 +3,15 @@
 // The level stops at empty and at full, so the changes can't simply be summed. But what a run does
 // from empty and what it does from full settle what it does from every start in between, so a
 // Summary keeps just those two outcomes, and how near each comes to the opposite limit.
+//
+// The public calls are here, in holding.stet and in percent.stet. Their claims are written in the
+// terms of model.stet. The sums behind them are in arithmetic/, and the lemmas are in proofs/.
 
 pub module
 
-part holding, model, percent, proofs/holding, proofs/level, proofs/margins
+part holding, model, percent
+part arithmetic/joining, arithmetic/repeating, arithmetic/starts, arithmetic/steps
+part proofs/holding, proofs/level, proofs/margins
 
 must not panic
 
@@ -362,223 +367,4 @@ fn Summary.check_leads_into(self, next: Summary) fails CapacityMismatch {
   if @end_capacity() != next.start_capacity {
     fail CapacityMismatch { ends_with: @end_capacity(), next_starts_with: next.start_capacity }
   }
-}
-
-// Follows this run with `count` passes of another. This one has to end at levels where a pass could
-// have, as it does if it ends with a pass.
-fn Summary.then_passes(self, pass: Summary, count: Count) -> Summary fails TotalTooLarge {
-  proved require @leads_into_cycle(pass)
-
-  spec empty = @from_empty.ledger().through_passes(pass, count)
-  spec full = @from_full.ledger().through_passes(pass, count)
-
-  claim fails == (max(empty.largest_total(), full.largest_total()) > i128.max_value())
-  claim if succeeds { result.start_capacity == @start_capacity }
-  claim if succeeds {
-    result.from_empty.ledger() == empty and result.from_full.ledger() == full
-  }
-
-  claim if succeeds { result.best() == @best_through_passes(pass, count) }
-
-  if count == 0 { return self }
-  after_empty = pass.cycle_margins(@from_empty.level, count)
-  after_full = pass.cycle_margins(@from_full.level, count)
-  Summary {
-    start_capacity: @start_capacity,
-    from_empty: @from_empty.followed_by(pass.cycle_from(@from_empty.level, count)),
-    from_full: @from_full.followed_by(pass.cycle_from(@from_full.level, count)),
-    least_room_from_empty: min(@least_room_from_empty, after_empty.least_room),
-    lowest_level_from_full: min(@lowest_level_from_full, after_full.lowest_level),
-  }
-}
-
-// The outcome of `count` more passes, from a level where one has ended. Each moves the level by the
-// same drift, until it reaches the lowest or highest that a pass can end at. The rest of the drift
-// is a shortfall or a spill.
-fn Summary.cycle_from(self, start: Amount, count: Count) -> Outcome fails TotalTooLarge {
-  proved require @can_cycle_from(start)
-
-  spec exact = @cycled(start, count)
-
-  claim if succeeds { result.ledger() == exact } else { exact.largest_total() > i128.max_value() }
-
-  proof cycles_account(self, start, count)
-
-  steady = @outcome_from(@steady_start())
-  aim = start + i128(@drift()) * count
-  level = @nearest_end(aim)
-  offered = multiply_total(steady.offered, count)
-  spilled = add_totals(multiply_total(steady.spilled, count), max(aim - level, 0))
-  shortfall = add_totals(multiply_total(steady.shortfall, count), max(level - aim, 0))
-
-  // steady.removed * count could overflow even when what's actually removed fits.
-  removed = (offered - spilled).checked_add(start - level) else fail TotalTooLarge {}
-  Outcome { capacity: @start_capacity, level, offered, removed, spilled, shortfall }
-}
-
-// The margins of those passes. The level only drifts one way, so it's the first pass or the last
-// that comes nearest to each limit.
-fn Summary.cycle_margins(self, start: Amount, count: Count) -> Margins {
-  proved require @can_cycle_from(start), count >= 1
-
-  claim result.gaps() == @cycled_gaps(start, count)
-
-  first = @margins_from(start)
-  last = @margins_from(@nearest_end(start + i128(@drift()) * (count - 1)))
-  Margins {
-    lowest_level: min(first.lowest_level, last.lowest_level),
-    least_room: min(first.least_room, last.least_room),
-  }
-}
-
-// A start from which a pass loses none of its drift to the limits.
-fn Summary.steady_start(self) -> Amount {
-  if @from_empty.level == @from_full.level { @from_empty.level } else { @avoidable_shortfall() }
-}
-
-// How far each further pass moves the level. It's 0 if every start ends at the same one.
-fn Summary.drift(self) -> Int { @from_empty.level - @steady_start() }
-
-// Of the levels that the run can end at, the nearest to this one.
-fn Summary.nearest_end(self, aim: i128) -> Amount {
-  Int(aim.clamp(@from_empty.level, @from_full.level))
-}
-
-fn Summary.join(self, next: Summary) -> Summary fails TotalTooLarge {
-  proved require @leads_into(next)
-
-  claim if succeeds {
-    result.start_capacity == @start_capacity and result.end_capacity() == next.end_capacity()
-  }
-
-  claim every first: [Step] {
-    every second: [Step] {
-      if @describes(first) and next.describes(second) {
-        if succeeds {
-          result.describes(first + second)
-        } else {
-          overflows(@start_capacity, first + second)
-        }
-      }
-    }
-  } by {
-    summaries_join(self, next, first, second)
-  }
-
-  after_empty = next.margins_from(@from_empty.level)
-  after_full = next.margins_from(@from_full.level)
-  Summary {
-    start_capacity: @start_capacity,
-    from_empty: @from_empty.followed_by(next.outcome_from(@from_empty.level)),
-    from_full: @from_full.followed_by(next.outcome_from(@from_full.level)),
-    least_room_from_empty: min(@least_room_from_empty, after_empty.least_room),
-    lowest_level_from_full: min(@lowest_level_from_full, after_full.lowest_level),
-  }
-}
-
-fn Outcome.followed_by(self, later: Outcome) -> Outcome fails TotalTooLarge {
-  spec exact = @ledger().followed_by(later.ledger())
-
-  claim if succeeds { result.ledger() == exact } else { exact.largest_total() > i128.max_value() }
-
-  Outcome {
-    ..later,
-    offered: add_totals(@offered, later.offered),
-    removed: add_totals(@removed, later.removed),
-    spilled: add_totals(@spilled, later.spilled),
-    shortfall: add_totals(@shortfall, later.shortfall),
-  }
-}
-
-fn add_totals(a: Total, b: Total) -> Total fails TotalTooLarge {
-  a.checked_add(b) else fail TotalTooLarge {}
-}
-
-fn multiply_total(total: Total, count: Count) -> Total fails TotalTooLarge {
-  total.checked_mul(count) else fail TotalTooLarge {}
-}
-
-// How much less the run falls short from full than from empty.
-fn Summary.avoidable_shortfall(self) -> Amount { Int(@from_empty.shortfall - @from_full.shortfall) }
-
-// How much less the run spills from empty than from full.
-fn Summary.avoidable_spill(self) -> Amount { Int(@from_full.spilled - @from_empty.spilled) }
-
-// Compared with starting empty, each unit of the start has one fate. From the bottom up, the units
-// cover a shortfall, replace part of an offer, last to the end, are removed by a reset, or spill.
-// The differences between the two stored outcomes say how many units have each fate.
-fn Summary.outcome_from(self, start: Amount) -> Outcome {
-  proved require start <= @start_capacity
-
-  claim result.ledger() == @ledger_from(start)
-
-  covering = min(start, @avoidable_shortfall())
-  replacing = min(start - covering, Int(@from_empty.offered - @from_full.offered))
-  lasting = min(start - covering - replacing, @from_full.level - @from_empty.level)
-  spilling = max(0, @avoidable_spill() - (@start_capacity - start))
-  drained = start - covering - replacing - lasting - spilling
-  Outcome {
-    capacity: @from_empty.capacity,
-    level: @from_empty.level + lasting,
-    offered: @from_empty.offered - replacing,
-    removed: @from_empty.removed + covering + drained,
-    spilled: @from_empty.spilled + spilling,
-    shortfall: @from_empty.shortfall - covering,
-  }
-}
-
-// Each unit of the start that isn't needed to cover a shortfall raises the lowest level by one, up
-// to what it is from full. Room that isn't needed to avoid a spill does the same for the least
-// room.
-fn Summary.margins_from(self, start: Amount) -> Margins {
-  proved require start <= @start_capacity
-
-  claim result.gaps() == @gaps_from(start)
-
-  spare_units = start - @avoidable_shortfall()
-  spare_room = @start_capacity - start - @avoidable_spill()
-  Margins {
-    lowest_level: spare_units.clamp(0, @lowest_level_from_full),
-    least_room: spare_room.clamp(0, @least_room_from_empty),
-  }
-}
-
-fn Outcome.room(self) -> Int { @capacity - @level }
-
-fn Outcome.advance(edit self, step: Step) {
-  proved require @level <= @capacity
-  proved require @ledger().largest_total() <= i128.max_value() - Int.max_value()
-
-  claim @ledger() == (old self).ledger().after(step)
-
-  match step {
-    :add(amount) => @offer(amount)
-    :withdraw(amount) => @request(amount)
-    :top_up => @offer(@capacity - @level)
-    :reset(target) => if target >= @level {
-      @offer(target - @level)
-    } else {
-      @request(@level - target)
-    }
-    :set_capacity(capacity) => {
-      kept = min(@level, capacity)
-      @spilled += @level - kept
-      @level = kept
-      @capacity = capacity
-    }
-  }
-}
-
-inline fn Outcome.offer(edit self, amount: Amount) {
-  accepted = min(amount, @capacity - @level)
-  @level += accepted
-  @offered += amount
-  @spilled += amount - accepted
-}
-
-inline fn Outcome.request(edit self, amount: Amount) {
-  delivered = min(amount, @level)
-  @level -= delivered
-  @removed += delivered
-  @shortfall += amount - delivered
 }
