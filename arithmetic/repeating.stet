@@ -18,15 +18,12 @@ fn Summary.then_passes(self, pass: Summary, count: Count) -> Summary fails Total
   claim if succeeds { result.best() == @best_through_passes(pass, count) }
 
   if count == 0 { return self }
-  after_empty = pass.cycle_margins(@from_empty.level, count)
-  after_full = pass.cycle_margins(@from_full.level, count)
-  Summary {
-    start_capacity: @start_capacity,
-    from_empty: @from_empty.followed_by(pass.cycle_from(@from_empty.level, count)),
-    from_full: @from_full.followed_by(pass.cycle_from(@from_full.level, count)),
-    least_room_from_empty: min(@least_room_from_empty, after_empty.least_room),
-    lowest_level_from_full: min(@lowest_level_from_full, after_full.lowest_level),
-  }
+  @extended(
+    pass.cycle_from(@from_empty.level, count),
+    pass.cycle_from(@from_full.level, count),
+    pass.cycle_margins(@from_empty.level, count).least_room,
+    pass.cycle_margins(@from_full.level, count).lowest_level,
+  )
 }
 
 // The outcome of `count` more passes, from a level where one has ended. Each moves the level by the
