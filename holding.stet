@@ -120,7 +120,7 @@ pub fn first_breach(
   level = later_pass.level_after(after_first.level, skipped)
   prove level == later_pass.carried(after_first.level, skipped) by {
     if skipped > 0 {
-      one_more_pass_holds(later_pass, after_first.level, skipped, reserve, headroom)
+      lasting_matches_steps(later_pass, after_first.level, skipped, steps, reserve, headroom)
     }
   }
 

@@ -26,6 +26,22 @@ fn Summary.then_passes(self, pass: Summary, count: Count) -> Summary fails Total
   )
 }
 
+// The level that `count` passes end at, from any start. It adds up no totals, so it never fails.
+fn Summary.level_after(self, start: Amount, count: Count) -> Amount {
+  proved require @leads_into(self), start <= @start_capacity
+
+  claim every steps: [Step] {
+    if @describes(steps) {
+      result == one_by_one(@start_capacity, start, repeated(steps, count)).level
+    }
+  } by {
+    if count > 0 { cycles_follow_first_pass(self, start, count - 1, steps) }
+  }
+
+  if count == 0 { return start }
+  @cycle_level(@outcome_from(start).level, count - 1)
+}
+
 // The outcome of `count` more passes, from a level where one has ended. Each moves the level by the
 // same drift, until it reaches the lowest or highest that a pass can end at. The rest of the drift
 // is a shortfall or a spill.
@@ -39,8 +55,8 @@ fn Summary.cycle_from(self, start: Amount, count: Count) -> Outcome fails TotalT
   proof cycles_account(self, start, count)
 
   steady = @outcome_from(@steady_start())
-  aim = start + i128(@drift()) * count
-  level = @nearest_end(aim)
+  aim = @aim(start, count)
+  level = @cycle_level(start, count)
   offered = multiply_total(steady.offered, count)
   spilled = add_totals(multiply_total(steady.spilled, count), max(aim - level, 0))
   shortfall = add_totals(multiply_total(steady.shortfall, count), max(level - aim, 0))
@@ -58,26 +74,20 @@ fn Summary.cycle_margins(self, start: Amount, count: Count) -> Margins {
   claim result.gaps() == @cycled_gaps(start, count)
 
   first = @margins_from(start)
-  last = @margins_from(@nearest_end(start + i128(@drift()) * (count - 1)))
+  last = @margins_from(@cycle_level(start, count - 1))
   Margins {
     lowest_level: min(first.lowest_level, last.lowest_level),
     least_room: min(first.least_room, last.least_room),
   }
 }
 
-// The level that `count` passes end at.
-fn Summary.level_after(self, start: Amount, count: Count) -> Amount {
-  proved require start <= @start_capacity
-
-  claim if count == 0
-      or (@holds_from(start, 0, 0)
-        and @from_empty.level <= @carried(start, count) <= @from_full.level) {
-    result == @carried(start, count)
-  }
-
-  if count == 0 { return start }
-  @nearest_end(@outcome_from(start).level + i128(@drift()) * (count - 1))
+// The level that those passes end at.
+fn Summary.cycle_level(self, start: Amount, count: Count) -> Amount {
+  Int(@aim(start, count).clamp(@from_empty.level, @from_full.level))
 }
+
+// Where their drift would take the level, if nothing stopped it.
+fn Summary.aim(self, start: Amount, count: Count) -> i128 { start + i128(@drift()) * count }
 
 // A start from which a pass loses none of its drift to the limits.
 fn Summary.steady_start(self) -> Amount {
@@ -86,11 +96,6 @@ fn Summary.steady_start(self) -> Amount {
 
 // How far each further pass moves the level. It's 0 if every start ends at the same one.
 fn Summary.drift(self) -> Int { @from_empty.level - @steady_start() }
-
-// Of the levels that the run can end at, the nearest to this one.
-fn Summary.nearest_end(self, aim: i128) -> Amount {
-  Int(aim.clamp(@from_empty.level, @from_full.level))
-}
 
 fn multiply_total(total: Total, count: Count) -> Total fails TotalTooLarge {
   total.checked_mul(count) else fail TotalTooLarge {}

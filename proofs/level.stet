@@ -169,6 +169,22 @@ proof fn cycles_match_steps(pass: Summary, start: Int, count: Int, steps: [Step]
   }
 }
 
+// From any start, the first pass ends at a level where the closed form takes over.
+proof fn cycles_follow_first_pass(pass: Summary, start: Int, count: Int, steps: [Step]) {
+  require pass.leads_into(pass), pass.describes(steps), 0 <= start <= pass.start_capacity
+  require count >= 0
+
+  spec after_first = pass.ledger_from(start).level
+
+  claim pass.cycled(after_first, count).level
+    == one_by_one(pass.start_capacity, start, repeated(steps, count + 1)).level
+
+  summary_matches_steps(pass, start, steps)
+  repeats_split(steps, 1, count)
+  runs_join(pass.start_capacity, start, steps, repeated(steps, count))
+  cycles_match_steps(pass, after_first, count, steps)
+}
+
 spec fn Ledger.through_passes(self, pass: Summary, count: Int) -> Ledger {
   @followed_by(pass.cycled(@level, count))
 }
