@@ -91,51 +91,29 @@ pub fn first_breach(
 
   claim if succeeds {
     (result is none) == holds(capacity, start, repeated(steps, times), reserve, headroom)
+  } by {
+    holding_begins(capacity, start, steps, times, reserve, headroom)
   }
 
   claim if succeeds and result is some(breach) {
     breach.is_first(capacity, start, steps, times, reserve, headroom)
+  } by {
+    breach_follows(result, capacity, start, steps, reserve, headroom)
   }
 
+  // Judge the start.
   check_start(start, capacity)
-  proof holding_begins(capacity, start, steps, times, reserve, headroom)
   if not Outcome { capacity, level: start }.keeps(reserve, headroom) {
     return Breach { pass: 0, step: 0, level: start, capacity }
   }
 
+  // Walk the first pass.
   if times == 0 { return none }
-  if breach_in_pass(capacity, steps, 1, start, reserve, headroom) is some(breach) { return breach }
+  if breach_in_pass(capacity, start, steps, 1, reserve, headroom) is some(breach) { return breach }
 
-  // Every pass after the first starts and ends with the same capacity. Those that hold are skipped
-  // without adding up their totals, which might not fit.
-  after_first = summarize(capacity, steps).apply(start)
-  later_pass = summarize(after_first.capacity, steps)
-  proof capacity_settles(capacity, after_first.capacity, steps)
-  proof later_passes_last(capacity, start, steps, later_pass, times - 1, reserve, headroom)
-  :passes(skipped) =
-    later_pass.endurance_from(after_first.level, reserve, headroom) else return none
-  if skipped >= times - 1 { return none }
-
-  proof later_passes_last(capacity, start, steps, later_pass, skipped, reserve, headroom)
-  level = later_pass.level_after(after_first.level, skipped)
-  prove level == later_pass.carried(after_first.level, skipped) by {
-    if skipped > 0 {
-      lasting_matches_steps(later_pass, after_first.level, skipped, steps, reserve, headroom)
-    }
-  }
-
-  proof holding_matches_steps(later_pass, level, steps, reserve, headroom)
-  found = breach_in_pass(after_first.capacity, steps, skipped + 2, level, reserve, headroom)
-  proof breach_follows(
-    found,
-    capacity,
-    start,
-    repeated(steps, skipped + 1),
-    steps,
-    reserve,
-    headroom,
-  )
-  found
+  // Skip the passes that hold, and walk the one that doesn't.
+  next = try skip_passes_that_hold(capacity, start, steps, times, reserve, headroom)
+  breach_in_pass(next.capacity, next.level, steps, next.pass, reserve, headroom)
 }
 
 fn Summary.endurance_from(self, start: Amount, reserve: Amount, headroom: Amount) -> Endurance {
@@ -159,12 +137,57 @@ fn Summary.endurance_from(self, start: Amount, reserve: Amount, headroom: Amount
   :passes(1 + more)
 }
 
-// Applies the steps of one pass, from a start that holds, until one of them doesn't.
+// A pass, counted from 1, with the capacity and the level that it starts with.
+data PassStart { pass: Count, capacity: Amount, level: Amount }
+
+// Given that the first pass holds, finds the first of `times` that doesn't, or none if they all do.
+// It doesn't add up the totals of those that it skips, which might not fit.
+fn skip_passes_that_hold(
+  capacity: Amount,
+  start: Amount,
+  steps: [Step],
+  times: Count,
+  reserve: Amount,
+  headroom: Amount,
+) -> PassStart? {
+  proved require times >= 1, holds(capacity, start, steps, reserve, headroom)
+
+  claim (result is none) == holds(capacity, start, repeated(steps, times), reserve, headroom)
+  claim if result is some(next) {
+    earlier = repeated(steps, next.pass - 1)
+    reached = one_by_one(capacity, start, earlier)
+    2 <= next.pass <= times
+      and holds(capacity, start, earlier, reserve, headroom)
+      and next.capacity == reached.capacity
+      and next.level == reached.level
+      and holds(next.capacity, next.level, [], reserve, headroom)
+      and not holds(next.capacity, next.level, steps, reserve, headroom)
+  }
+
+  // Every pass after the first starts and ends with the same capacity.
+  after_first = summarize(capacity, steps).outcome_from(start)
+  later_pass = summarize(after_first.capacity, steps)
+  proof extremes_settle_every_start(capacity, start, steps)
+  proof capacity_settles(capacity, after_first.capacity, steps)
+  proof later_passes_last(capacity, start, steps, later_pass, times - 1, reserve, headroom)
+
+  :passes(skipped) =
+    later_pass.endurance_from(after_first.level, reserve, headroom) else return none
+  if skipped >= times - 1 { return none }
+
+  level = later_pass.level_after(after_first.level, skipped)
+  proof later_passes_last(capacity, start, steps, later_pass, skipped, reserve, headroom)
+  proof holding_matches_steps(later_pass, level, steps, reserve, headroom)
+  PassStart { pass: skipped + 2, capacity: after_first.capacity, level }
+}
+
+// Applies the steps of one pass, from a start that holds, until one of them doesn't. `pass` only
+// labels the breach.
 fn breach_in_pass(
   capacity: Amount,
+  start: Amount,
   steps: [Step],
   pass: Count,
-  start: Amount,
   reserve: Amount,
   headroom: Amount,
 ) -> Breach? {

@@ -159,7 +159,9 @@ proof fn later_passes_last(
 
   claim lasts == holds(capacity, start, repeated(steps, count + 1), reserve, headroom)
   claim if lasts {
-    end.capacity == first.capacity and end.level == later.carried(first.level, count)
+    end.capacity == first.capacity
+      and end.level == later.carried(first.level, count)
+      and end.level == one_by_one(first.capacity, first.level, repeated(steps, count)).level
   }
 
   first_pass_splits_off(steps, count)
@@ -170,26 +172,26 @@ proof fn later_passes_last(
   }
 }
 
-// The first breach in a pass is the first in the whole run, if the earlier steps hold.
+// The first breach in a pass is the first in the whole run, if the earlier passes hold.
 proof fn breach_follows(
   found: Breach?,
   capacity: Int,
   start: Int,
-  earlier: [Step],
   steps: [Step],
   reserve: Int,
   headroom: Int,
 ) {
-  require holds(capacity, start, earlier, reserve, headroom)
-
-  spec middle = one_by_one(capacity, start, earlier)
-
-  claim if found is some(breach)
-      and breach.is_first_after(middle.capacity, middle.level, [], steps, reserve, headroom) {
-    breach.is_first_after(capacity, start, earlier, steps, reserve, headroom)
+  claim if found is some(breach) {
+    earlier = repeated(steps, breach.pass - 1)
+    middle = one_by_one(capacity, start, earlier)
+    if holds(capacity, start, earlier, reserve, headroom)
+        and breach.is_first_after(middle.capacity, middle.level, [], steps, reserve, headroom) {
+      breach.is_first_after(capacity, start, earlier, steps, reserve, headroom)
+    }
   }
 
   if found is some(breach) and 1 <= breach.step <= steps.size {
+    earlier = repeated(steps, breach.pass - 1)
     holding_joins(capacity, start, earlier, steps[..breach.step - 1], reserve, headroom)
     runs_join(capacity, start, earlier, steps[..breach.step])
   }
