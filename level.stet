@@ -6,6 +6,9 @@
 //
 // The public calls are here, in holding.stet and in percent.stet. Their claims are written in the
 // terms of model.stet. The sums behind them are in arithmetic/, and the lemmas are in proofs/.
+//
+// A release can only hand on its proofs if no public claim, type's claim or `proved require` names
+// anything in proofs/. So a definition that one of those needs stays outside that folder.
 
 pub module
 
@@ -55,6 +58,29 @@ pub type Summary {
   pub readonly lowest_level_from_full: Amount,
 }
   claim are_extremes(@start_capacity, @from_empty.ledger(), @from_full.ledger())
+
+// The whole design rests on this, which holds between any run's outcomes from empty and from full.
+// A higher start never ends lower, runs shorter, is offered more or spills less.
+spec fn are_extremes(capacity: Int, empty: Ledger, full: Ledger) -> Bool {
+  covering = empty.shortfall - full.shortfall
+  replacing = empty.offered - full.offered
+  lasting = full.level - empty.level
+  drained = full.removed - empty.removed - covering
+  spilling = full.spilled - empty.spilled
+
+  // Only a top-up or a reset replaces or drains units, and after one every start is at one level.
+  is_coherent = lasting == 0 or (replacing == 0 and drained == 0)
+
+  empty.accounts_for(0)
+    and full.accounts_for(capacity)
+    and empty.capacity == full.capacity
+    and covering >= 0
+    and replacing >= 0
+    and lasting >= 0
+    and drained >= 0
+    and spilling >= 0
+    and is_coherent
+}
 
 // Every level from lowest to highest, including both.
 pub data Levels { lowest: Amount, highest: Amount } where lowest <= highest

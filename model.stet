@@ -237,46 +237,3 @@ pub spec fn Percents.rounds(self, capacity: Int, starts: Levels) -> Bool {
       })
   }
 }
-
-// The rest are for a type's claim and for `proved require`s. A release can only hand on its proofs
-// if those use nothing in proofs/.
-
-// What holds between a run's outcomes from empty and from full. A higher start never ends lower,
-// runs shorter, is offered more or spills less.
-spec fn are_extremes(capacity: Int, empty: Ledger, full: Ledger) -> Bool {
-  covering = empty.shortfall - full.shortfall
-  replacing = empty.offered - full.offered
-  lasting = full.level - empty.level
-  drained = full.removed - empty.removed - covering
-  spilling = full.spilled - empty.spilled
-
-  // Only a top-up or a reset replaces or drains units, and after one every start is at one level.
-  is_coherent = lasting == 0 or (replacing == 0 and drained == 0)
-
-  empty.accounts_for(0)
-    and full.accounts_for(capacity)
-    and empty.capacity == full.capacity
-    and covering >= 0
-    and replacing >= 0
-    and lasting >= 0
-    and drained >= 0
-    and spilling >= 0
-    and is_coherent
-}
-
-// A `proved require` uses this, and not end_capacity(). One that calls running code keeps an
-// importer from proving `must not panic`.
-spec fn Summary.leads_into(self, next: Summary) -> Bool {
-  @from_empty.capacity == next.start_capacity
-}
-
-// Whether the run can follow itself, and can end at this level.
-spec fn Summary.can_cycle_from(self, start: Int) -> Bool {
-  @leads_into(self) and @from_empty.level <= start <= @from_full.level
-}
-
-spec fn Summary.leads_into_cycle(self, pass: Summary) -> Bool {
-  @leads_into(pass)
-    and pass.can_cycle_from(@from_empty.level)
-    and pass.can_cycle_from(@from_full.level)
-}

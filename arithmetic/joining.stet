@@ -1,6 +1,13 @@
 // Follows one run with another.
 part of level
 
+// Whether the next run starts with the capacity that this one ends with. A `proved require` uses
+// this and not end_capacity(), since one that calls running code keeps an importer from proving
+// `must not panic`.
+spec fn Summary.leads_into(self, next: Summary) -> Bool {
+  @from_empty.capacity == next.start_capacity
+}
+
 fn Summary.join(self, next: Summary) -> Summary fails TotalTooLarge {
   proved require @leads_into(next)
 

@@ -1,6 +1,18 @@
 // Works out any number of passes of a run, in constant time.
 part of level
 
+// Whether the run can follow itself, and can end at this level.
+spec fn Summary.can_cycle_from(self, start: Int) -> Bool {
+  @leads_into(self) and @from_empty.level <= start <= @from_full.level
+}
+
+// Whether the pass can follow this run, and could itself have ended wherever this run does.
+spec fn Summary.leads_into_cycle(self, pass: Summary) -> Bool {
+  @leads_into(pass)
+    and pass.can_cycle_from(@from_empty.level)
+    and pass.can_cycle_from(@from_full.level)
+}
+
 // Follows this run with `count` passes of another. This one has to end at levels where a pass could
 // have, as it does if it ends with a pass.
 fn Summary.then_passes(self, pass: Summary, count: Count) -> Summary fails TotalTooLarge {
