@@ -45,11 +45,6 @@ proof fn holding_joins(
   margins_join(capacity, start, first, second)
 }
 
-spec fn Summary.drift_per_pass(self) -> Int {
-  if @from_empty.level == @from_full.level { return 0 }
-  @from_empty.level - (@from_empty.ledger().shortfall - @from_full.ledger().shortfall)
-}
-
 // The level after `count` passes, if they all hold.
 spec fn Summary.carried(self, start: Int, count: Int) -> Int {
   if count == 0 { return start }
@@ -128,15 +123,9 @@ proof fn holding_begins(
 
   holding_joins(capacity, start, [], repeated(steps, times), reserve, headroom)
   if times > 0 {
-    first_pass_splits_off(steps, times - 1)
+    repeats_split(steps, 1, times - 1)
     holding_joins(capacity, start, steps, repeated(steps, times - 1), reserve, headroom)
   }
-}
-
-proof fn first_pass_splits_off(steps: [Step], count: Int) {
-  require count >= 0
-
-  claim repeated(steps, count + 1) == steps + repeated(steps, count)
 }
 
 // What `count` more passes do, after a first one that holds.
@@ -164,7 +153,7 @@ proof fn later_passes_last(
       and end.level == one_by_one(first.capacity, first.level, repeated(steps, count)).level
   }
 
-  first_pass_splits_off(steps, count)
+  repeats_split(steps, 1, count)
   if count > 0 {
     lasting_matches_steps(later, first.level, count, steps, reserve, headroom)
     holding_joins(capacity, start, steps, repeated(steps, count), reserve, headroom)

@@ -124,16 +124,22 @@ proof fn overflow_spreads(capacity: Int, first: [Step], second: [Step]) {
   claim if overflows(capacity, first) { overflows(capacity, first + second) }
 }
 
+// A start from which a pass loses none of its drift to the limits. This and drift_per_pass check
+// the code's steady_start and drift, so they mustn't call those.
+spec fn Summary.start_of_steady_pass(self) -> Int {
+  if @from_empty.level == @from_full.level { return @from_empty.level }
+  @from_empty.ledger().shortfall - @from_full.ledger().shortfall
+}
+
+// How far a pass moves the level from that start.
+spec fn Summary.drift_per_pass(self) -> Int {
+  @ledger_from(@start_of_steady_pass()).level - @start_of_steady_pass()
+}
+
 // The closed form of `count` passes.
 spec fn Summary.cycled(self, start: Int, count: Int) -> Ledger {
-  steady_start = if @from_empty.level == @from_full.level {
-    @from_empty.level
-  } else {
-    @from_empty.ledger().shortfall - @from_full.ledger().shortfall
-  }
-
-  steady = @ledger_from(steady_start)
-  aim = start + (steady.level - steady_start) * count
+  steady = @ledger_from(@start_of_steady_pass())
+  aim = start + @drift_per_pass() * count
   level = min(max(aim, @from_empty.level), @from_full.level)
   offered = steady.offered * count
   spilled = steady.spilled * count + max(aim - level, 0)
