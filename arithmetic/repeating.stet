@@ -27,7 +27,9 @@ fn Summary.then_passes(self, pass: Summary, count: Count) -> Summary fails Total
     result.from_empty.ledger() == empty and result.from_full.ledger() == full
   }
 
-  claim if succeeds { result.best() == @best_through_passes(pass, count) }
+  claim if succeeds {
+    result.gaps_from_best_starts() == @gaps_through_passes(pass, count)
+  }
 
   if count == 0 { return self }
   @extended(

@@ -83,10 +83,11 @@ internal proof fn summaries_join(summary: Summary, next: Summary, first: [Step],
 
   claim one_by_one(capacity, 0, first + second) == summary.from_empty.ledger().through(next)
   claim one_by_one(capacity, capacity, first + second) == summary.from_full.ledger().through(next)
-  claim best_gaps(capacity, first + second) == summary.best().least(Gaps {
-    lowest_level: next.gaps_from(summary.from_full.level).lowest_level,
-    least_room: next.gaps_from(summary.from_empty.level).least_room,
-  })
+  claim closest_from_best_starts(capacity, first + second)
+    == summary.gaps_from_best_starts().least(Gaps {
+      lowest_level: next.gaps_from(summary.from_full.level).lowest_level,
+      least_room: next.gaps_from(summary.from_empty.level).least_room,
+    })
 
   // The argument is the same from empty and from full.
   runs_join(capacity, 0, first, second)
@@ -205,7 +206,7 @@ proof fn passes_join(summary: Summary, pass: Summary, count: Int, first: [Step],
   claim one_by_one(capacity, 0, whole) == summary.from_empty.ledger().through_passes(pass, count)
   claim one_by_one(capacity, capacity, whole)
     == summary.from_full.ledger().through_passes(pass, count)
-  claim best_gaps(capacity, whole) == summary.best_through_passes(pass, count) by {
+  claim closest_from_best_starts(capacity, whole) == summary.gaps_through_passes(pass, count) by {
     margins_of_passes_join(summary, pass, count, first, steps)
   }
 
@@ -227,7 +228,8 @@ proof fn passes_repeat(pass: Summary, times: Int) {
     if pass.describes(steps) {
       one_by_one(capacity, 0, repeated(steps, times)) == empty
         and one_by_one(capacity, capacity, repeated(steps, times)) == full
-        and best_gaps(capacity, repeated(steps, times)) == pass.best_through_passes(pass, times - 1)
+        and closest_from_best_starts(capacity, repeated(steps, times))
+          == pass.gaps_through_passes(pass, times - 1)
     }
   } by {
     repeats_split(steps, 1, times - 1)

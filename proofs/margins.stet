@@ -2,47 +2,57 @@
 // or repeated.
 part of level
 
-// The margins from any start, given the least room from empty and the lowest level from full.
-spec fn gaps_between(capacity: Int, empty: Ledger, full: Ledger, best: Gaps, start: Int) -> Gaps {
-  best.least(Gaps {
+// The margins from any start, given the widest that any start has: the least room from empty and
+// the lowest level from full.
+spec fn gaps_between(capacity: Int, empty: Ledger, full: Ledger, widest: Gaps, start: Int) -> Gaps {
+  widest.least(Gaps {
     lowest_level: max(start - (empty.shortfall - full.shortfall), 0),
     least_room: max(capacity - start - (full.spilled - empty.spilled), 0),
   })
 }
 
-spec fn best_gaps(capacity: Int, steps: [Step]) -> Gaps {
+// Each margin from the start that's best for it. That's full for the lowest level, and empty for
+// the least room.
+spec fn closest_from_best_starts(capacity: Int, steps: [Step]) -> Gaps {
   Gaps {
     lowest_level: closest(capacity, capacity, steps).lowest_level,
     least_room: closest(capacity, 0, steps).least_room,
   }
 }
 
-spec fn Summary.best(self) -> Gaps {
+// The same two margins, as a summary stores them.
+spec fn Summary.gaps_from_best_starts(self) -> Gaps {
   Gaps { lowest_level: @lowest_level_from_full, least_room: @least_room_from_empty }
 }
 
 spec fn Summary.gaps_from(self, start: Int) -> Gaps {
-  gaps_between(@start_capacity, @from_empty.ledger(), @from_full.ledger(), @best(), start)
+  gaps_between(
+    @start_capacity,
+    @from_empty.ledger(),
+    @from_full.ledger(),
+    @gaps_from_best_starts(),
+    start,
+  )
 }
 
 proof fn step_keeps_gaps_between(
   capacity: Int,
   empty: Ledger,
   full: Ledger,
-  best: Gaps,
+  widest: Gaps,
   start: Int,
   step: Step,
 ) {
   require are_extremes(capacity, empty, full), 0 <= start <= capacity
 
   spec now = between(capacity, empty, full, start).after(step).gaps()
-  spec best_now = Gaps {
+  spec widest_now = Gaps {
     lowest_level: full.after(step).level,
     least_room: empty.after(step).gaps().least_room,
   }
 
-  claim gaps_between(capacity, empty, full, best, start).least(now)
-    == gaps_between(capacity, empty.after(step), full.after(step), best.least(best_now), start)
+  claim gaps_between(capacity, empty, full, widest, start).least(now)
+    == gaps_between(capacity, empty.after(step), full.after(step), widest.least(widest_now), start)
 }
 
 proof fn extremes_settle_every_margin(capacity: Int, start: Int, steps: [Step]) {
@@ -52,7 +62,7 @@ proof fn extremes_settle_every_margin(capacity: Int, start: Int, steps: [Step]) 
     capacity,
     one_by_one(capacity, 0, steps),
     one_by_one(capacity, capacity, steps),
-    best_gaps(capacity, steps),
+    closest_from_best_starts(capacity, steps),
     start,
   )
 
@@ -62,7 +72,14 @@ proof fn extremes_settle_every_margin(capacity: Int, start: Int, steps: [Step]) 
     full = one_by_one(capacity, capacity, earlier)
     extremes_settle_every_start(capacity, start, earlier)
     extremes_settle_every_margin(capacity, start, earlier)
-    step_keeps_gaps_between(capacity, empty, full, best_gaps(capacity, earlier), start, last)
+    step_keeps_gaps_between(
+      capacity,
+      empty,
+      full,
+      closest_from_best_starts(capacity, earlier),
+      start,
+      last,
+    )
   }
 }
 
@@ -118,9 +135,9 @@ proof fn cycled_gaps_match_steps(pass: Summary, start: Int, count: Int, steps: [
 }
 
 // The least room from empty and the lowest level from full, after `count` more passes.
-spec fn Summary.best_through_passes(self, pass: Summary, count: Int) -> Gaps {
-  if count == 0 { return @best() }
-  @best().least(Gaps {
+spec fn Summary.gaps_through_passes(self, pass: Summary, count: Int) -> Gaps {
+  if count == 0 { return @gaps_from_best_starts() }
+  @gaps_from_best_starts().least(Gaps {
     lowest_level: pass.cycled_gaps(@from_full.level, count).lowest_level,
     least_room: pass.cycled_gaps(@from_empty.level, count).least_room,
   })
@@ -138,8 +155,8 @@ proof fn margins_of_passes_join(
 
   spec capacity = summary.start_capacity
 
-  claim best_gaps(capacity, first + repeated(steps, count))
-    == summary.best_through_passes(pass, count)
+  claim closest_from_best_starts(capacity, first + repeated(steps, count))
+    == summary.gaps_through_passes(pass, count)
 
   if count > 0 {
     margins_join(capacity, 0, first, repeated(steps, count))
