@@ -210,7 +210,7 @@ pub spec fn share(capacity: Int, percent: Int) -> Int {
   (capacity * percent + 50).floor_div(100)
 }
 
-// Likewise, this percent is less than a half below the level's exact one, or at most a half above.
+// Whether this percent is less than a half below the level's exact one, or at most a half above.
 pub spec fn is_nearest_percent(capacity: Int, level: Int, percent: Int) -> Bool {
   -capacity < 2 * (capacity * percent - level * 100) <= capacity
 }

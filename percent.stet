@@ -76,6 +76,8 @@ pub fn Summary.percents_that_hold(self, reserve: Amount, headroom: Amount) -> Pe
   Percents { lowest, highest }
 }
 
+// This and nearest_percent multiply in an i128 themselves. Using `mul_div` kept a program that
+// imports the package from proving `must not panic`, which test/every_call.sh checks.
 fn Summary.level_of(self, percent: Percent) -> Amount {
   claim result == share(@start_capacity, percent)
 

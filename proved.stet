@@ -1,5 +1,8 @@
 // Laws about several calls, made as a user would make them. This file is only here for its proofs,
 // and the package's users can't import it.
+//
+// A step that says "Kept from pruning" is one half of an argument, which the prover can do without
+// but a reader can't. Its comment is what stops `stet prove --prune` from removing it.
 import ./level {
   Amount, CapacityMismatch, Count, Ledger, Percent, Step, Summary, TotalTooLarge, capacity_settles,
   closest, holds, is_safe_start, one_by_one, overflows, repeated, repeats_split, summaries_join,
@@ -70,13 +73,12 @@ pub fn are_equal(a: Summary, b: Summary, a_steps: [Step], b_steps: [Step]) -> Bo
       outcome.ledger() == one_by_one(capacity, start, a_steps)
     }
 
-    // Likewise for the other run.
+    // Kept from pruning, to show that b's outcome is its own run's too.
     prove if b.apply(start) returns outcome {
       outcome.ledger() == one_by_one(capacity, start, b_steps)
     }
   }
 
-  // The same goes for their margins.
   prove every start in 0..=capacity {
     if a == b {
       closest(capacity, start, a_steps) == closest(capacity, start, b_steps)
@@ -87,7 +89,7 @@ pub fn are_equal(a: Summary, b: Summary, a_steps: [Step], b_steps: [Step]) -> Bo
       margins.gaps() == closest(capacity, start, a_steps)
     }
 
-    // Likewise for the other run.
+    // Kept from pruning, to show that b's margins are its own run's too.
     prove if b.margins(start) returns margins {
       margins.gaps() == closest(capacity, start, b_steps)
     }

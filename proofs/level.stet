@@ -1,6 +1,9 @@
 // Why two outcomes are enough to describe a run, to join it to another and to repeat it.
 //
 // The lemmas that are `internal` are also used by proved.stet, to prove README.md's recipe.
+//
+// A step that says "Kept from pruning" is one half of an argument, which the prover can do without
+// but a reader can't. Its comment is what stops `stet prove --prune` from removing it.
 part of level
 
 // The outcome from any start, given those from empty and from full.
@@ -89,17 +92,19 @@ internal proof fn summaries_join(summary: Summary, next: Summary, first: [Step],
       least_room: next.gaps_from(summary.from_empty.level).least_room,
     })
 
-  // The argument is the same from empty and from full.
+  // From each limit, the next run starts at the level where this one ends.
   runs_join(capacity, 0, first, second)
-  runs_join(capacity, capacity, first, second)
+  runs_join(capacity, capacity, first, second)  // Kept from pruning, to show the case from full.
   extremes_settle_every_start(next.start_capacity, summary.from_empty.level, second)
   extremes_settle_every_start(next.start_capacity, summary.from_full.level, second)
 
-  // Likewise for the margins.
+  // Each margin of the whole is the lesser of the two runs' own.
   margins_join(capacity, 0, first, second)
   margins_join(capacity, capacity, first, second)
   margins_match_steps(next, summary.from_empty.level, second)
-  margins_match_steps(next, summary.from_full.level, second)  // As from empty.
+
+  // Kept from pruning, to show the case from full.
+  margins_match_steps(next, summary.from_full.level, second)
 }
 
 internal proof fn repeats_split(steps: [Step], a: Int, b: Int) {
@@ -210,11 +215,13 @@ proof fn passes_join(summary: Summary, pass: Summary, count: Int, first: [Step],
     margins_of_passes_join(summary, pass, count, first, steps)
   }
 
-  // The argument is the same from empty and from full.
+  // From each limit, the passes start at the level where the first run ends.
   runs_join(capacity, 0, first, repeated(steps, count))
   cycles_match_steps(pass, summary.from_empty.level, count, steps)
   runs_join(capacity, capacity, first, repeated(steps, count))
-  cycles_match_steps(pass, summary.from_full.level, count, steps)  // As from empty.
+
+  // Kept from pruning, to show the case from full.
+  cycles_match_steps(pass, summary.from_full.level, count, steps)
 }
 
 proof fn passes_repeat(pass: Summary, times: Int) {

@@ -1,5 +1,8 @@
 // Why two more numbers are enough to give a run's margins from every start, however it was joined
 // or repeated.
+//
+// A step that says "Kept from pruning" is one half of an argument, which the prover can do without
+// but a reader can't. Its comment is what stops `stet prove --prune` from removing it.
 part of level
 
 // The margins from any start, given the widest that any start has: the least room from empty and
@@ -162,6 +165,8 @@ proof fn margins_of_passes_join(
     margins_join(capacity, 0, first, repeated(steps, count))
     cycled_gaps_match_steps(pass, summary.from_empty.level, count, steps)
     margins_join(capacity, capacity, first, repeated(steps, count))
-    cycled_gaps_match_steps(pass, summary.from_full.level, count, steps)  // As from empty.
+
+    // Kept from pruning, to show the case from full.
+    cycled_gaps_match_steps(pass, summary.from_full.level, count, steps)
   }
 }
