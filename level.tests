@@ -1,4 +1,4 @@
-const largest = Int.max_value()
+import ./tests/helpers { day_steps, is_among, largest, written_out }
 
 test "no steps change nothing" {
   summary = summarize(10, [])
@@ -208,6 +208,15 @@ test "repeats add up" (capacity: Amount, steps: List<Step>, a: u32, b: u32) {
   expect pass.repeat(a).then(pass.repeat(b)) == pass.repeat(Int(a) + b)
 }
 
+test "a range has both of its ends, and nothing beyond them" {
+  for lowest in 0..=20 {
+    for highest in lowest..=20 {
+      range = Levels { lowest, highest }
+      for level in -1..=21 { expect range.has(level) == is_among(range, level) }
+    }
+  }
+}
+
 test "the safe starts leave both enough and enough room" {
   summary = summarize(10, [:withdraw(3), :add(7)])
   expect summary.starts_without_shortfall() == Levels { lowest: 3, highest: 10 }
@@ -236,8 +245,6 @@ test "a start outside the limits isn't safe" {
   expect not summarize(10, []).is_safe(each(-1, 11, largest, Int.min_value()))
 }
 
-const day_steps: List<Step> = [:withdraw(30), :add(50), :withdraw(25)]
-
 test "the margins of a day" {
   expect summarize(100, day_steps).margins(60) == Margins { lowest_level: 30, least_room: 20 }
 }
@@ -245,7 +252,7 @@ test "the margins of a day" {
 test "a week has the same margins whether it's written out, repeated or joined" {
   day = summarize(100, day_steps)
   week = each(
-    summarize(100, List.filled(7, day_steps).join([])),
+    summarize(100, written_out(day_steps, 7)),
     summarize_repeated(100, day_steps, 7),
     day.repeat(7),
     day.repeat(3).then(day.repeat(4)),

@@ -1,7 +1,8 @@
 // Compares what's said to hold with a replay of every step, in the tank that moves a unit at a
 // time.
 import level { Amount, Breach, Count, Outcome, Step, first_breach, summarize }
-import ./unit_by_unit { Depth, ShortRun, as_steps, listed, pairs_of_steps, unit_by_unit }
+import ./helpers { Depth, ShortRun, as_steps, expect_just, pairs_of_steps, written_out }
+import ./unit_tank { unit_by_unit }
 
 // A larger reserve or headroom would seldom hold in a tank this small.
 type Slack = Int where 0 <= it <= 4
@@ -68,7 +69,6 @@ fn expect_passes_match(
   headroom: Amount,
 ) {
   once = summarize(capacity, steps)
-  var written_out = List<Step>()
   for times in 0..=9 {
     expect first_breach(capacity, steps, times, start, reserve, headroom)
       == replay(capacity, steps, times, start, reserve, headroom)
@@ -79,10 +79,8 @@ fn expect_passes_match(
         :forever => true
       }
 
-      expect lasts == holds(capacity, written_out, start, reserve, headroom)
+      expect lasts == holds(capacity, written_out(steps, times), start, reserve, headroom)
     }
-
-    written_out.extend(steps)
   }
 }
 
@@ -92,7 +90,7 @@ fn expect_matches_replay(capacity: Amount, steps: [Step], reserve: Amount, headr
     if holds(capacity, steps, start, reserve, headroom) { holding.push(start) }
   }
 
-  expect listed(summarize(capacity, steps).starts_that_hold(reserve, headroom)) == holding
+  expect_just(summarize(capacity, steps).starts_that_hold(reserve, headroom), capacity, holding)
   for start in 0..=capacity {
     expect_passes_match(capacity, steps, start, reserve, headroom)
   }

@@ -1,11 +1,10 @@
 // Compares the package with a tank that moves whole amounts, and so can take amounts and counts of
 // any size. It follows one start at a time, and its totals have no limit.
 import big { Integer }
-import level { Amount, Count, Levels, Margins, Outcome, Step, Summary, TotalTooLarge }
+import level { Amount, Count, Margins, Outcome, Step, Summary, TotalTooLarge }
 import level { first_breach, summarize, summarize_repeated }
-import ./unit_by_unit { Depth, ShortRun, as_steps, unit_by_unit }
-
-const largest = Int.max_value()
+import ./helpers { Depth, ShortRun, as_steps, is_among, largest, written_out }
+import ./unit_tank { unit_by_unit }
 
 fn pour(edit tank: Outcome, amount: Amount) {
   room = tank.capacity - tank.level
@@ -129,14 +128,11 @@ test "this tank agrees with the one that moves a unit at a time" (
   small: ShortRun,
 ) {
   steps = as_steps(small)
-  var written_out = List<Step>()
   for times in 0..=12 {
     for start in 0..=capacity {
       expect many_passes(capacity, start, steps, times)
-        == unit_by_unit(capacity, start, written_out)
+        == unit_by_unit(capacity, start, written_out(steps, times))
     }
-
-    written_out.extend(steps)
   }
 }
 
@@ -156,10 +152,6 @@ fn starts_to_try(summary: Summary) -> List<Int> {
   }
 
   starts
-}
-
-fn is_among(levels: Levels?, start: Int) -> Bool {
-  levels is some(range) and range.lowest <= start <= range.highest
 }
 
 // A summary of none stands for one that was refused as too large.

@@ -1,6 +1,5 @@
 import level { Amount, Levels, PercentOutOfRange, Percents, Summary, summarize }
-
-const largest = Int.max_value()
+import ./helpers { largest }
 
 test "a percent stands for its share of the capacity" {
   idle = summarize(10_000, [])
