@@ -30,44 +30,30 @@ fn Summary.join(self, next: Summary) -> Summary fails TotalTooLarge {
   }
 
   @extended(
-    next.outcome_from(@from_empty.level),
-    next.outcome_from(@from_full.level),
     next.margins_from(@from_empty.level).least_room,
     next.margins_from(@from_full.level).lowest_level,
+    @from_empty.followed_by(next.outcome_from(@from_empty.level)),
+    @from_full.followed_by(next.outcome_from(@from_full.level)),
   )
 }
 
-// This run followed by more, given what the rest does after a start from empty and from full.
+// The summary of this run followed by more. It's given the margins of the rest, and the outcomes of
+// the whole. The margins come first because working them out first takes fewer instructions.
 inline fn Summary.extended(
   self,
-  after_empty: Outcome,
-  after_full: Outcome,
-  least_room_after_empty: Amount,
-  lowest_level_after_full: Amount,
-) -> Summary fails TotalTooLarge {
-  proved require are_extremes(
-    @start_capacity,
-    @from_empty.ledger().followed_by(after_empty.ledger()),
-    @from_full.ledger().followed_by(after_full.ledger()),
-  )
+  later_room: Amount,
+  later_level: Amount,
+  from_empty: Outcome,
+  from_full: Outcome,
+) -> Summary {
+  proved require are_extremes(@start_capacity, from_empty.ledger(), from_full.ledger())
 
   Summary {
     start_capacity: @start_capacity,
-    from_empty: @from_empty.followed_by(after_empty),
-    from_full: @from_full.followed_by(after_full),
-    least_room_from_empty: min(@least_room_from_empty, least_room_after_empty),
-    lowest_level_from_full: min(@lowest_level_from_full, lowest_level_after_full),
-  }
-}
-
-// What Outcome.followed_by is checked against. Its totals have no limit.
-spec fn Ledger.followed_by(self, later: Ledger) -> Ledger {
-  Ledger {
-    ..later,
-    offered: @offered + later.offered,
-    removed: @removed + later.removed,
-    spilled: @spilled + later.spilled,
-    shortfall: @shortfall + later.shortfall,
+    from_empty,
+    from_full,
+    least_room_from_empty: min(@least_room_from_empty, later_room),
+    lowest_level_from_full: min(@lowest_level_from_full, later_level),
   }
 }
 

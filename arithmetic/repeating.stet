@@ -33,10 +33,10 @@ fn Summary.then_passes(self, pass: Summary, count: Count) -> Summary fails Total
 
   if count == 0 { return self }
   @extended(
-    pass.cycle_from(@from_empty.level, count),
-    pass.cycle_from(@from_full.level, count),
     pass.cycle_margins(@from_empty.level, count).least_room,
     pass.cycle_margins(@from_full.level, count).lowest_level,
+    @from_empty.followed_by(pass.cycle_from(@from_empty.level, count)),
+    @from_full.followed_by(pass.cycle_from(@from_full.level, count)),
   )
 }
 

@@ -67,6 +67,16 @@ proof fn summary_matches_steps(summary: Summary, start: Int, steps: [Step]) {
   if 0 <= start <= capacity { extremes_settle_every_start(capacity, start, steps) }
 }
 
+spec fn Ledger.followed_by(self, later: Ledger) -> Ledger {
+  Ledger {
+    ..later,
+    offered: @offered + later.offered,
+    removed: @removed + later.removed,
+    spilled: @spilled + later.spilled,
+    shortfall: @shortfall + later.shortfall,
+  }
+}
+
 proof fn runs_join(capacity: Int, start: Int, first: [Step], second: [Step]) {
   spec middle = one_by_one(capacity, start, first)
 
