@@ -4,9 +4,9 @@
 # program that adds the package.
 . test/common.sh
 
-recipe=$(grep -o '`[^`]*later\.repeat([^`]*`' README.md | tr -d '`')
+recipe=$(sed -n '/^```stet/,/^```$/p' README.md | grep 'later\.repeat(' || true)
 [ "$(printf '%s\n' "$recipe" | grep -c .)" = 1 ] ||
-  fail "README.md has to give the recipe once, on one line"
+  fail "README.md has to give the recipe once, on one line of a block of Stet"
 
 expect_recipe_ends() {
   last_line=$(awk -v head="pub fn $2(" '
